@@ -1,0 +1,15 @@
+# Notes
+
+## Open questions about the spec
+- **Which contact is "first"?** We take reading order (top row, then leftmost), and give the point in the coordinates of the grid that was asked.
+- **What lies beyond the edge when a shape grows or shrinks?** We take clear bits unless the caller says otherwise, so a shape that meets the edge shrinks from there too. The grid keeps its size.
+- **What if a copy's source rectangle hangs over the source's edge?** That part is clipped, and the destination under it is left alone. It isn't read as clear bits.
+
+## Rules that must always hold
+1. A copy never alters a bit outside its clipped destination.
+2. Each bit inside it becomes the chosen operation of its source bit and its old value, at any alignment.
+3. A copy within one grid gives what copying from a snapshot would, however the two rectangles overlap.
+4. Padding at the end of a row never affects a count or equality.
+5. Two masks touch exactly when a set bit of one lies on a set bit of the other, and the contact that's reported is the first.
+6. Flipping, transposing and cropping to the set bits never lose or invent a set bit.
+7. No position or offset, however far away, makes a call that clips crash or wrap around.
