@@ -1,0 +1,22 @@
+// Arithmetic on the 64-bit words that rows are packed into. Column x of a row is bit x % 64 of its
+// word x / 64, so a word's lowest bit is its leftmost.
+
+pub const word_bits = 64
+
+// A bit's position in its word.
+pub type Bit = Int where 0 <= it < word_bits
+
+pub fn words_for(bits: Size) -> Size {
+  claim bits <= result * word_bits < bits + word_bits
+
+  (bits + word_bits - 1) / word_bits
+}
+
+pub fn bit_at(word: u64, bit: Bit) -> Bool { (word >> bit) & 1 == 1 }
+
+pub fn with_bit(word: u64, bit: Bit, value: Bool) -> u64 {
+  claim bit_at(result, bit) == value
+  claim every other in 0..64 { other == bit or bit_at(result, other) == bit_at(word, other) }
+
+  if value { word | (u64(1) << bit) } else { word & ~(u64(1) << bit) }
+}
