@@ -4,9 +4,14 @@
 
 pub module
 
-part grid/pictures
+part grid/pictures, grid/rectangles
 
-import ./rows/words { bit_at, with_bit, word_bits, words_for }
+import ./geometry { clip }
+import ./rows/span { Span }
+import ./rows/words { bit_at, repeated, with_bit, word_bits, words_for }
+
+pub type Point = geometry.Point
+pub type Rect = geometry.Rect
 
 // Each row takes `stride` words. The bits after a row's last column are its padding, and everything
 // that writes to `words` leaves them clear. That's what lets `==` and counts take whole words.
@@ -40,6 +45,9 @@ pub fn Grid.filled_by(width: Size, height: Size, is_set: fn(Int, Int) -> Bool) -
   grid
 }
 
+// Returns the rectangle that covers the whole grid.
+pub fn Grid.bounds(self) -> Rect { Rect { x: 0, y: 0, width: @width, height: @height } }
+
 // Whether (x, y) is one of the grid's positions.
 pub fn Grid.contains(self, x: Int, y: Int) -> Bool { 0 <= x < @width and 0 <= y < @height }
 
@@ -60,3 +68,5 @@ pub fn Grid.set(edit self, x: Int, y: Int, value: Bool = true) {
   edit word = @words[y * @stride + x / word_bits]
   word = with_bit(word, x % word_bits, value)
 }
+
+inline fn Grid.row(self, y: Size) -> edit [u64] { @words[y * @stride..(y + 1) * @stride] }

@@ -20,3 +20,31 @@ pub fn with_bit(word: u64, bit: Bit, value: Bool) -> u64 {
 
   if value { word | (u64(1) << bit) } else { word & ~(u64(1) << bit) }
 }
+
+// Returns a word whose set bits are `bit` and those after it.
+pub fn mask_from(bit: Bit) -> u64 {
+  claim every other in 0..64 { bit_at(result, other) == (other >= bit) }
+
+  u64.max_value() <<% bit
+}
+
+// Returns a word whose set bits are `bit` and those before it.
+pub fn mask_through(bit: Bit) -> u64 {
+  claim every other in 0..64 { bit_at(result, other) == (other <= bit) }
+
+  u64.max_value() >> (word_bits - 1 - bit)
+}
+
+// Returns the bits of `inside` where the mask is set, and those of `outside` elsewhere.
+pub fn blend(outside: u64, inside: u64, mask: u64) -> u64 {
+  claim every bit in 0..64 {
+    bit_at(result, bit) == bit_at(if bit_at(mask, bit) { inside } else { outside }, bit)
+  }
+
+  outside ^ ((outside ^ inside) & mask)
+}
+
+// Returns a word whose bits are all `value`.
+pub fn repeated(value: Bool) -> u64 {
+  if value { u64.max_value() } else { 0 }
+}

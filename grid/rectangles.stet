@@ -1,0 +1,34 @@
+// Counting, filling and inverting a rectangle. Each ignores the part that's outside the grid.
+
+part of bitgrid
+
+// Counts the set bits.
+pub simd fn Grid.count(self) -> Int {
+  var total = 0
+  for word in @words { total += word.count_ones() }
+  total
+}
+
+// Counts the set bits in a rectangle.
+pub simd fn Grid.count_in(self, area: Rect) -> Int {
+  span = Span.of(clip(area.x, area.width, @width) else return 0)
+  rows = clip(area.y, area.height, @height) else return 0
+  var total = 0
+  for y in rows.start..rows.end { total += span.count(@row(y)) }
+  total
+}
+
+// Sets every bit in a rectangle, or clears them if `value` is false.
+pub simd fn Grid.fill(edit self, area: Rect, value: Bool = true) {
+  word = repeated(value)
+  @update(area, _ => word)
+}
+
+// Sets the clear bits in a rectangle, and clears the set ones.
+pub simd fn Grid.invert(edit self, area: Rect) { @update(area, word => ~word) }
+
+inline fn Grid.update(edit self, area: Rect, change: fn(u64) -> u64) {
+  span = Span.of(clip(area.x, area.width, @width) else return)
+  rows = clip(area.y, area.height, @height) else return
+  for y in rows.start..rows.end { span.update(edit @row(y), change) }
+}
