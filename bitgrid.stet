@@ -7,9 +7,11 @@ pub module
 part grid/pictures, grid/rectangles
 
 import ./geometry { clip }
+import ./operations
 import ./rows/span { Span }
 import ./rows/words { bit_at, repeated, with_bit, word_bits, words_for }
 
+pub type Op = operations.Op
 pub type Point = geometry.Point
 pub type Rect = geometry.Rect
 
