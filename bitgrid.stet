@@ -4,10 +4,11 @@
 
 pub module
 
-part grid/pictures, grid/rectangles
+part grid/copies, grid/pictures, grid/rectangles
 
-import ./geometry { clip }
-import ./operations
+import ./geometry { clip, clip_transfer }
+import ./operations { WordOp }
+import ./rows/alignment { Alignment }
 import ./rows/span { Span }
 import ./rows/words { bit_at, repeated, with_bit, word_bits, words_for }
 

@@ -9,6 +9,8 @@ pub data Rect { x: Int, y: Int, width: Size, height: Size }
 // The columns or rows in start..end. There's at least one.
 pub data Interval { start: Size, end: Size } where start < end
 
+pub fn Interval.size(self) -> Size { @end - @start }
+
 // Returns the part of start..start + length that's in 0..limit.
 pub fn clip(start: Int, length: Size, limit: Size) -> Interval? {
   claim never panics
@@ -21,4 +23,31 @@ pub fn clip(start: Int, length: Size, limit: Size) -> Interval? {
   first = max(start, 0)
   end = min(start + length, limit)
   if first < end { Interval { start: first, end } } else { none }
+}
+
+// Along one axis, where a copy reads from and what it writes.
+pub data Transfer { from: Size, to: Interval }
+
+// Clips a copy of `length` positions to those that are in both the source and the destination.
+pub fn clip_transfer(
+  from: Int,
+  to: Int,
+  length: Size,
+  source_limit: Size,
+  limit: Size,
+) -> Transfer? {
+  claim never panics
+  claim every at: Int {
+    (result is some(kept) and kept.to.start <= at < kept.to.end)
+      == (to <= at < to + length and 0 <= at < limit and 0 <= from + at - to < source_limit)
+  }
+
+  claim if result is some(kept) { kept.from - kept.to.start == from - to }
+
+  // Once these are ruled out, no sum below can overflow.
+  if not (-length < from < source_limit and -length < to < limit) { return none }
+  start = max(0, max(-from, -to))
+  end = min(length, min(source_limit - from, limit - to))
+  if start >= end { return none }
+  Transfer { from: from + start, to: Interval { start: to + start, end: to + end } }
 }

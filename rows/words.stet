@@ -48,3 +48,13 @@ pub fn blend(outside: u64, inside: u64, mask: u64) -> u64 {
 pub fn repeated(value: Bool) -> u64 {
   if value { u64.max_value() } else { 0 }
 }
+
+// Returns the 64 bits that start at bit `start` of `left`, and carry on into `right`.
+pub inline fn straddle(left: u64, right: u64, start: Bit) -> u64 {
+  claim every bit in 0..64 {
+    bit_at(result, bit) == bit_at(if start + bit < 64 { left } else { right }, (start + bit) % 64)
+  }
+
+  // `right` moves in two steps, since one shift can't be by 64.
+  (left >> start) | ((right <<% 1) <<% (word_bits - 1 - start))
+}

@@ -1,0 +1,73 @@
+import bitgrid { Grid, Op, Point, Rect }
+import random
+import ./samples { any_grid, any_point, any_rect, far_away, is_inside, longest_side, noise }
+
+// What a copy should leave, worked out for each bit of the destination.
+fn plain_copy(before: Grid, source: Grid, from: Rect, to: Point, op: Op) -> Grid {
+  Grid.filled_by(before.width, before.height, (x, y) => {
+    source_x = i128(x) - to.x + from.x
+    source_y = i128(y) - to.y + from.y
+    if is_inside(from, source_x, source_y) and is_inside(source.bounds(), source_x, source_y) {
+      op.apply(source.is_set(Int(source_x), Int(source_y)), before.is_set(x, y))
+    } else {
+      before.is_set(x, y)
+    }
+  })
+}
+
+fn expect_plain_copy(before: Grid, source: Grid, from: Rect, to: Point, op: Op) {
+  var grid = copy before
+  grid.copy_rect(source, from, to, op)
+  expect grid == plain_copy(before, source, from, to, op)
+}
+
+test "a copy, worked by hand" {
+  var screen = Grid.parse("#####\n.....\n#####")
+  screen.copy_rect(
+    Grid.parse("###\n#.#\n##."),
+    Rect { x: 1, y: 1, width: 2, height: 2 },
+    Point { x: 2, y: 0 },
+  )
+  expect "{screen}" == "##.##\n..#..\n#####"
+  screen.draw(Grid.parse("##\n.#"), Point { x: -1, y: 1 }, :xor)
+  expect "{screen}" == "##.##\n#.#..\n.####"
+  screen.draw(Grid.parse("#.#"), Point { x: 2, y: 0 })
+  expect "{screen}" == "#####\n#.#..\n.####"
+}
+
+test "a copy under any operation agrees with a plain one" (seed: u64) {
+  var rng = random.new(seed)
+  before = any_grid(edit rng)
+  source = any_grid(edit rng)
+  for op in Op.all {
+    expect_plain_copy(before, source, any_rect(edit rng, source), any_point(edit rng, before), op)
+  }
+}
+
+test "a copy works at every pair of alignments" {
+  var rng = random.new(1)
+  before = noise(edit rng, 256, 1)
+  source = noise(edit rng, 192, 1)
+  width = each(1, 64, 129)
+  for from in 0..64 {
+    for to in 0..64 {
+      area = Rect { x: from, y: 0, width, height: 1 }
+      expect_plain_copy(before, source, area, Point { x: to, y: 0 }, :xor)
+    }
+  }
+}
+
+test "a copy may be huge, or far away" {
+  var rng = random.new(2)
+  before = noise(edit rng, 70, 3)
+  source = noise(edit rng, 67, 4)
+  positions = far_away.list() + [2 - longest_side, 3 - longest_side, 0]
+  for from in positions {
+    for to in positions {
+      wide = Rect { x: from, y: 0, width: longest_side, height: 2 }
+      expect_plain_copy(before, source, wide, Point { x: to, y: 1 }, :xnor)
+      tall = Rect { x: 0, y: from, width: 66, height: longest_side }
+      expect_plain_copy(before, source, tall, Point { x: 1, y: to }, :xnor)
+    }
+  }
+}
