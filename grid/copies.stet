@@ -18,3 +18,31 @@ pub simd fn Grid.copy_rect(edit self, source: Grid, from: Rect, to: Point, op: O
 pub fn Grid.draw(edit self, source: Grid, at: Point, op: Op = :union) {
   @copy_rect(source, source.bounds(), at, op)
 }
+
+// Like `copy_rect`, with this grid as the source. The two rectangles may overlap, and the result is
+// what copying from a snapshot would give.
+pub simd fn Grid.copy_within(edit self, from: Rect, to: Point, op: Op = :replace) {
+  columns = clip_transfer(from.x, to.x, from.width, @width, @width) else return
+  rows = clip_transfer(from.y, to.y, from.height, @height, @height) else return
+  alignment = Alignment.of(columns)
+  word_op = WordOp.of(op)
+
+  // A copy downward starts at the bottom, so that each row is read before it's written.
+  is_downward = rows.to.start > rows.from
+  for step in 0..rows.to.size() {
+    i = if is_downward { rows.to.size() - 1 - step } else { step }
+    alignment.combine_within(
+      edit @words,
+      (rows.from + i) * @stride,
+      (rows.to.start + i) * @stride,
+      word_op,
+    )
+  }
+}
+
+// Moves every bit right by dx and down by dy. Those that leave the grid are lost, and the positions
+// that are left behind get `vacated`.
+pub fn Grid.shift(edit self, dx: Int, dy: Int, vacated: Bool = false) {
+  @copy_within(@bounds(), Point { x: dx, y: dy })
+  @fill_outside(Rect { ..@bounds(), x: dx, y: dy }, vacated)
+}

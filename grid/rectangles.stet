@@ -24,6 +24,16 @@ pub simd fn Grid.fill(edit self, area: Rect, value: Bool = true) {
   @update(area, _ => word)
 }
 
+// Gives `value` to every bit that isn't in the rectangle.
+fn Grid.fill_outside(edit self, area: Rect, value: Bool) {
+  columns = clip(area.x, area.width, @width) else return @fill(@bounds(), value)
+  rows = clip(area.y, area.height, @height) else return @fill(@bounds(), value)
+  @fill(Rect { ..@bounds(), height: rows.start }, value)
+  @fill(Rect { ..@bounds(), y: rows.end }, value)
+  @fill(Rect { x: 0, y: rows.start, width: columns.start, height: rows.size() }, value)
+  @fill(Rect { x: columns.end, y: rows.start, width: @width, height: rows.size() }, value)
+}
+
 // Sets the clear bits in a rectangle, and clears the set ones.
 pub simd fn Grid.invert(edit self, area: Rect) { @update(area, word => ~word) }
 

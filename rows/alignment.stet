@@ -48,3 +48,60 @@ inline fn combine_words(source: [u64], edit words: [u64], shift: Bit, op: WordOp
     word = op.apply(straddle(source[i], source[i + 1], shift), word)
   }
 }
+
+// Like `combine`, for two rows of the same words, which start at `from` and `to`. They may be the
+// same row, so no word is written until all that's needed from it has been read.
+pub inline fn Alignment.combine_within(self, edit words: [u64], from: Size, to: Size, op: WordOp) {
+  first = to + @span.first
+  last = to + @span.last
+  first_bits = @edge_word(words[from..], @span.first)
+  if first < last {
+    last_bits = @edge_word(words[from..], @span.last)
+    inner_from = from + @span.first + 1 + @offset
+    combine_words_within(edit words, inner_from, first + 1, last - first - 1, @shift, op)
+    words[last] = blend(words[last], op.apply(last_bits, words[last]), @span.last_mask)
+  }
+
+  words[first] = blend(words[first], op.apply(first_bits, words[first]), @span.first_mask)
+}
+
+// The words that fit in a vector.
+const lanes = 4
+
+// Goes forward if the source is ahead of the destination, and backward if it's behind, so that the
+// words already written are never among those still to be read.
+inline fn combine_words_within(
+  edit words: [u64],
+  from: Size,
+  to: Size,
+  count: Size,
+  shift: Bit,
+  op: WordOp,
+) {
+  in_vectors = count - count % lanes
+  if from >= to {
+    for i in 0..in_vectors by lanes {
+      combine_block<lanes>(edit words, from + i, to + i, shift, op)
+    }
+
+    for i in in_vectors..count { combine_block<1>(edit words, from + i, to + i, shift, op) }
+  } else {
+    for i in reverse in_vectors..count { combine_block<1>(edit words, from + i, to + i, shift, op) }
+    for block in reverse 0..count / lanes {
+      combine_block<lanes>(edit words, from + block * lanes, to + block * lanes, shift, op)
+    }
+  }
+}
+
+// Reads the source of all n words before it writes any of them.
+inline fn combine_block<n>(edit words: [u64], from: Size, to: Size, shift: Bit, op: WordOp) {
+  require from + n < words.size, to + n <= words.size
+
+  var block = [u64(0); n]
+  for k in 0..n {
+    block[k] = straddle(words[from + k], words[from + k + 1], shift)
+  }
+
+  for k in 0..n { block[k] = op.apply(block[k], words[to + k]) }
+  for k in 0..n { words[to + k] = block[k] }
+}

@@ -71,3 +71,67 @@ test "a copy may be huge, or far away" {
     }
   }
 }
+
+fn expect_copy_from_snapshot(snapshot: Grid, from: Rect, to: Point, op: Op) {
+  var grid = copy snapshot
+  grid.copy_within(from, to, op)
+  expect grid == plain_copy(snapshot, snapshot, from, to, op)
+}
+
+test "a copy within a grid matches one from a snapshot" (seed: u64) {
+  var rng = random.new(seed)
+  grid = any_grid(edit rng)
+  for op in Op.all {
+    from = any_rect(edit rng, grid)
+    to = any_point(edit rng, grid)
+    expect_copy_from_snapshot(grid, from, to, op)
+    expect_copy_from_snapshot(grid, from, Point { ..to, y: from.y }, op)
+  }
+}
+
+// The rectangle has room for two vectors, some single words and two partial ones.
+test "an overlapping copy works in every direction, by every distance up to five words" {
+  var rng = random.new(3)
+  grid = noise(edit rng, 1500, 4)
+  from = Rect { x: 330, y: 1, width: 790, height: 2 }
+  dy = each(-1, 0, 1)
+  op = each(Op.replace, Op.xor)
+  for dx in -321..=321 {
+    expect_copy_from_snapshot(grid, from, Point { x: from.x + dx, y: from.y + dy }, op)
+  }
+}
+
+fn expect_plain_shift(before: Grid, dx: Int, dy: Int) {
+  for vacated in [false, true] {
+    var grid = copy before
+    grid.shift(dx, dy, vacated)
+    expect grid == Grid.filled_by(before.width, before.height, (x, y) => {
+      came_from_inside = is_inside(before.bounds(), i128(x) - dx, i128(y) - dy)
+      if came_from_inside { before.is_set(x - dx, y - dy) } else { vacated }
+    })
+  }
+}
+
+test "a shift, worked by hand" {
+  var grid = Grid.parse("#..#\n.##.\n####")
+  grid.shift(1, -1)
+  expect "{grid}" == "..##\n.###\n...."
+}
+
+test "a shift agrees with a plain one" (seed: u64) {
+  var rng = random.new(seed)
+  grid = any_grid(edit rng)
+  distance = any_point(edit rng, grid)
+  expect_plain_shift(grid, distance.x, distance.y)
+  expect_plain_shift(grid, -distance.x, -distance.y)
+  expect_plain_shift(grid, distance.x, 0)
+}
+
+test "a shift may go any distance" {
+  var rng = random.new(4)
+  grid = noise(edit rng, 70, 3)
+  for distance in far_away {
+    expect_plain_shift(grid, distance, 0)
+    expect_plain_shift(grid, 1, distance)
+  }
+}
