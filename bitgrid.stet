@@ -4,7 +4,7 @@
 
 pub module
 
-part grid/copies, grid/pictures, grid/rectangles
+part grid/contacts, grid/copies, grid/pictures, grid/rectangles
 
 import ./geometry { clip, clip_transfer }
 import ./operations { WordOp }

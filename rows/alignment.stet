@@ -1,7 +1,7 @@
 import ../geometry { Transfer }
 import ../operations { WordOp }
 import ./span { Span }
-import ./words { Bit, blend, straddle, word_bits }
+import ./words { Bit, blend, first_column, straddle, word_bits }
 
 // How the words of a source row line up with a span of a destination row. It's the same for every
 // row of a rectangle, so it's worked out once.
@@ -30,6 +30,23 @@ inline fn Alignment.edge_word(self, source: [u64], word: Size) -> u64 {
 // Returns the source's words for all that's between the span's first and last.
 inline fn Alignment.inner_words(self, source: [u64]) -> [u64] {
   source[@span.first + 1 + @offset..@span.last + 1 + @offset]
+}
+
+// Returns the first column of the span in which both rows have a set bit.
+pub inline fn Alignment.first_common(self, source: [u64], row: [u64]) -> Int? {
+  Span { first, last, first_mask, last_mask } = @span
+  in_first = @edge_word(source, first) & row[first] & first_mask
+  if in_first != 0 { return first_column(first, in_first) }
+  if first == last { return none }
+
+  inner = @inner_words(source)
+  for i, word in row[first + 1..last] {
+    common = straddle(inner[i], inner[i + 1], @shift) & word
+    if common != 0 { return first_column(first + 1 + i, common) }
+  }
+
+  in_last = @edge_word(source, last) & row[last] & last_mask
+  if in_last != 0 { first_column(last, in_last) } else { none }
 }
 
 // Combines a source row into the span of a destination row.

@@ -58,3 +58,6 @@ pub inline fn straddle(left: u64, right: u64, start: Bit) -> u64 {
   // `right` moves in two steps, since one shift can't be by 64.
   (left >> start) | ((right <<% 1) <<% (word_bits - 1 - start))
 }
+
+// Returns the column of the first set bit of a word, given the word's index in its row.
+pub fn first_column(index: Size, word: u64) -> Int { index * word_bits + word.trailing_zeros() }
