@@ -61,3 +61,6 @@ pub inline fn straddle(left: u64, right: u64, start: Bit) -> u64 {
 
 // Returns the column of the first set bit of a word, given the word's index in its row.
 pub fn first_column(index: Size, word: u64) -> Int { index * word_bits + word.trailing_zeros() }
+
+// The same for the word's last set bit.
+pub fn last_column(index: Size, word: u64) -> Int { index * word_bits + word.bit_width() - 1 }
