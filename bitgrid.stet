@@ -4,13 +4,15 @@
 
 pub module
 
-part grid/contacts, grid/copies, grid/crops, grid/pictures, grid/rectangles
+part grid/contacts, grid/copies, grid/crops, grid/flips, grid/pictures, grid/rectangles
 
 import ./geometry { clip, clip_transfer }
 import ./operations { WordOp }
 import ./rows/alignment { Alignment }
 import ./rows/span { Span }
-import ./rows/words { bit_at, first_column, last_column, repeated, with_bit, word_bits, words_for }
+import ./rows/words {
+  bit_at, first_column, last_column, repeated, straddle, with_bit, word_bits, words_for,
+}
 
 pub type Op = operations.Op
 pub type Point = geometry.Point
