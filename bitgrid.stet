@@ -4,7 +4,13 @@
 
 pub module
 
-part grid/contacts, grid/copies, grid/crops, grid/flips, grid/pictures, grid/rectangles
+part grid/contacts
+part grid/copies
+part grid/crops
+part grid/flips
+part grid/pictures
+part grid/rectangles
+part grid/transposition
 
 import ./geometry { clip, clip_transfer }
 import ./operations { WordOp }

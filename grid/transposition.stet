@@ -1,0 +1,41 @@
+// Transposition, in square blocks of 64 words.
+
+part of bitgrid
+
+// Returns a grid whose rows are this one's columns, so that the bit at (x, y) goes to (y, x).
+pub simd fn Grid.transposed(self) -> Grid {
+  var turned = Grid.new(@height, @width)
+  if @words.is_empty() { return turned }
+  for top in 0..@height by word_bits {
+    for left in 0..@width by word_bits {
+      // The rows past the grid's last stay clear, and become the result's padding.
+      var block = [u64(0); word_bits]
+      for i in 0..min(word_bits, @height - top) { block[i] = @row(top + i)[left / word_bits] }
+      transpose_block(edit block)
+      for i in 0..min(word_bits, @width - left) { turned.row(left + i)[top / word_bits] = block[i] }
+    }
+  }
+
+  turned
+}
+
+inline fn transpose_block(edit block: [u64; word_bits]) {
+  swap_corners<32>(edit block, 0x0000_0000_ffff_ffff)
+  swap_corners<16>(edit block, 0x0000_ffff_0000_ffff)
+  swap_corners<8>(edit block, 0x00ff_00ff_00ff_00ff)
+  swap_corners<4>(edit block, 0x0f0f_0f0f_0f0f_0f0f)
+  swap_corners<2>(edit block, 0x3333_3333_3333_3333)
+  swap_corners<1>(edit block, 0x5555_5555_5555_5555)
+}
+
+// Cuts the block into squares of 2n bits a side, and swaps the top right and bottom left quarters
+// of each. `left_halves` has the columns of the squares' left halves.
+inline fn swap_corners<n>(edit block: [u64; word_bits], left_halves: u64) {
+  for top in 0..word_bits by 2 * n {
+    for i in top..top + n {
+      difference = ((block[i] >> n) ^ block[i + n]) & left_halves
+      block[i] ^= difference <<% n
+      block[i + n] ^= difference
+    }
+  }
+}
