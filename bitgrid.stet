@@ -8,6 +8,7 @@ part grid/contacts
 part grid/copies
 part grid/crops
 part grid/flips
+part grid/patterns
 part grid/pictures
 part grid/rectangles
 part grid/transposition

@@ -1,0 +1,119 @@
+// Growing and shrinking a shape by a pattern, which are also called dilation and erosion.
+
+part of bitgrid
+
+// Some positions around an origin, also called a structuring element. Its runs are shortest first.
+pub type Pattern { runs: List<Run> }
+
+// Positions that are side by side in a row. (x, y) is the leftmost, counted from the origin.
+data Run { x: Int, y: Int, length: Size }
+
+// Makes a pattern of a grid's set bits. The origin is one of its positions, and needn't be set.
+pub fn Pattern.new(shape: Grid, origin: Point) -> Pattern {
+  require shape.contains(origin.x, origin.y)
+
+  var runs = List<Run>()
+  for y in 0..shape.height {
+    var start = 0
+    for x in 0..=shape.width {
+      if shape.is_set(x, y) { continue }
+      if x > start {
+        runs.push(Run { x: start - origin.x, y: y - origin.y, length: x - start })
+      }
+
+      start = x + 1
+    }
+  }
+
+  Pattern { runs: runs.sorted_by(run => run.length) }
+}
+
+// The positions within `radius` steps of the origin, where a step may be diagonal.
+pub fn Pattern.square(radius: Size) -> Pattern { Pattern.around(radius, (_, _) => true) }
+
+// The positions within `radius` steps of the origin, where no step is diagonal.
+pub fn Pattern.diamond(radius: Size) -> Pattern {
+  Pattern.around(radius, (x, y) => x.abs() + y.abs() <= radius)
+}
+
+// The positions within `radius` of the origin, in a straight line.
+pub fn Pattern.disc(radius: Size) -> Pattern {
+  Pattern.around(radius, (x, y) => x * x + y * y <= radius * radius)
+}
+
+fn Pattern.around(radius: Size, includes: fn(Int, Int) -> Bool) -> Pattern {
+  side = 2 * radius + 1
+  shape = Grid.filled_by(side, side, (x, y) => includes(x - radius, y - radius))
+  Pattern.new(shape, Point { x: radius, y: radius })
+}
+
+// Returns the pattern after half a turn around its origin.
+fn Pattern.reflected(self) -> Pattern {
+  Pattern { runs: @runs.map(run => Run { ..run, x: 1 - run.x - run.length, y: -run.y }) }
+}
+
+// Returns where the origin can be in `area` with none of the pattern sticking out.
+fn Pattern.room_in(self, area: Rect) -> Rect {
+  var left = area.x, right = area.x + area.width, top = area.y, bottom = area.y + area.height
+  for run in @runs {
+    left = max(left, area.x - run.x)
+    right = min(right, area.x + area.width - (run.x + run.length - 1))
+    top = max(top, area.y - run.y)
+    bottom = min(bottom, area.y + area.height - run.y)
+  }
+
+  Rect { x: left, y: top, width: max(right - left, 0), height: max(bottom - top, 0) }
+}
+
+// Returns a grid of the same size, with the pattern stamped wherever this one has a set bit. The
+// bits beyond the edge are taken to be `outside`.
+pub fn Grid.grown(self, pattern: Pattern, outside: Bool = false) -> Grid {
+  reflected = pattern.reflected()
+  var grown = @gathered(reflected, :union, neutral: false)
+  if outside { grown.fill_outside(reflected.room_in(@bounds()), true) }
+  grown
+}
+
+// Returns a grid of the same size, which is set wherever the pattern would cover only set bits of
+// this one. The bits beyond the edge are taken to be `outside`.
+pub fn Grid.shrunk(self, pattern: Pattern, outside: Bool = false) -> Grid {
+  var shrunk = @gathered(pattern, :intersect, neutral: true)
+  if not outside { shrunk.fill_outside(pattern.room_in(@bounds()), false) }
+  shrunk
+}
+
+// A band of rows has about this many words, so that it stays in the processor's nearest cache.
+const band_words = 1024
+
+// Combines, for each position, the bits of this grid that the pattern covers from there. `neutral`
+// is the bit that `op` ignores.
+//
+// This takes about one copy for each run and each length of run, and not one for each bit. Every
+// bit of `band` sums up the `reach` bits that start at it, so one copy of the band applies a whole
+// run, and one copy within it can double its reach.
+fn Grid.gathered(self, pattern: Pattern, op: Op, neutral: Bool) -> Grid {
+  var gathered = Grid.new(@width, @height)
+  if neutral { gathered.fill(@bounds()) }
+  if @words.is_empty() { return gathered }
+  longest = pattern.runs.last() else return gathered
+
+  // The margin is for runs that start to the left of the grid.
+  margin = longest.length - 1
+  var band = Grid.new(margin + @width, min(band_words.ceil_div(@stride), @height))
+  for top in 0..@height by band.height {
+    band.draw(self, Point { x: margin, y: -top }, :replace)
+    band.fill_outside(Rect { ..@bounds(), x: margin, y: -top }, neutral)
+    var reach = 1
+    for run in pattern.runs {
+      while reach < run.length {
+        step = min(reach, run.length - reach)
+        band.copy_within(band.bounds(), Point { x: -step, y: 0 }, op)
+        reach += step
+      }
+
+      gathered.draw(band, Point { x: -margin - run.x, y: top - run.y }, op)
+    }
+  }
+
+  gathered
+}
