@@ -4,6 +4,7 @@
 
 pub module
 
+part grid/bytes
 part grid/contacts
 part grid/copies
 part grid/crops
@@ -18,7 +19,8 @@ import ./operations { WordOp }
 import ./rows/alignment { Alignment }
 import ./rows/span { Span }
 import ./rows/words {
-  bit_at, first_column, last_column, repeated, straddle, with_bit, word_bits, words_for,
+  bit_at, first_column, last_column, mask_through, repeated, straddle, with_bit, word_bits,
+  words_for,
 }
 
 pub type Op = operations.Op

@@ -1,0 +1,37 @@
+import bitgrid { BitOrder, Grid, WrongSize }
+import random
+import ./samples { longest_side }
+
+test "the bytes of a grid, worked by hand" {
+  grid = Grid.parse("##......#.\n.......#.#")
+  expect grid.to_bytes() == [0xc0, 0x80, 0x01, 0x40]
+  expect grid.to_bytes(:low_first) == [0x03, 0x01, 0x80, 0x02]
+  expect Grid.from_bytes(10, 2, [0xc0, 0x80, 0x01, 0x40]) == grid
+}
+
+test "bytes are read and written at every width, whatever their spare bits hold" {
+  var rng = random.new(1)
+  order = each(BitOrder.all)
+  for width in 0..=200 {
+    row_size = (width + 7) / 8
+    bytes = rng.bytes(3 * row_size)
+    var expected = Grid.new(width, 3), cleaned = List.filled(bytes.size, u8(0))
+    for y in 0..3 {
+      for x in 0..width {
+        at = y * row_size + x / 8
+        bit = bytes[at] & (u8(1) << if order is :low_first { x % 8 } else { 7 - x % 8 })
+        expected.set(x, y, bit != 0)
+        cleaned[at] |= bit
+      }
+    }
+
+    expect Grid.from_bytes(width, 3, bytes, order) == expected
+    expect expected.to_bytes(order) == cleaned
+  }
+}
+
+test "too few or too many bytes are refused, before any memory is taken" {
+  expect Grid.from_bytes(9, 2, [0, 0, 0]) fails WrongSize { expected: 4, found: 3 }
+  expect Grid.from_bytes(0, 2, [0]) fails WrongSize { expected: 0, found: 1 }
+  expect Grid.from_bytes(longest_side, longest_side, []) fails WrongSize { .. }
+}
