@@ -40,13 +40,25 @@ pub inline fn Alignment.first_common(self, source: [u64], row: [u64]) -> Int? {
   if first == last { return none }
 
   inner = @inner_words(source)
-  for i, word in row[first + 1..last] {
-    common = straddle(inner[i], inner[i + 1], @shift) & word
-    if common != 0 { return first_column(first + 1 + i, common) }
+  if has_common(inner, row[first + 1..last], @shift) {
+    for i, word in row[first + 1..last] {
+      common = straddle(inner[i], inner[i + 1], @shift) & word
+      if common != 0 { return first_column(first + 1 + i, common) }
+    }
   }
 
   in_last = @edge_word(source, last) & row[last] & last_mask
   if in_last != 0 { first_column(last, in_last) } else { none }
+}
+
+// Most rows have no contact, and this rules one out faster than a search, since a loop with no
+// early exit is vectorized.
+inline fn has_common(source: [u64], words: [u64], shift: Bit) -> Bool {
+  require source.size == words.size + 1
+
+  var common = u64(0)
+  for i, word in words { common |= straddle(source[i], source[i + 1], shift) & word }
+  common != 0
 }
 
 // Combines a source row into the span of a destination row.
