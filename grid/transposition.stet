@@ -2,21 +2,33 @@
 
 part of bitgrid
 
+// Blocks are taken in square tiles of this many bits a side, which is a cache line. Taking them row
+// by row would fetch each line of a large result eight times.
+const tile_bits = 512
+
 // Returns a grid whose rows are this one's columns, so that the bit at (x, y) goes to (y, x).
 pub simd fn Grid.transposed(self) -> Grid {
   var turned = Grid.new(@height, @width)
   if @words.is_empty() { return turned }
-  for top in 0..@height by word_bits {
-    for left in 0..@width by word_bits {
-      // The rows past the grid's last stay clear, and become the result's padding.
-      var block = [u64(0); word_bits]
-      for i in 0..min(word_bits, @height - top) { block[i] = @row(top + i)[left / word_bits] }
-      transpose_block(edit block)
-      for i in 0..min(word_bits, @width - left) { turned.row(left + i)[top / word_bits] = block[i] }
+  for tile_top in 0..@height by tile_bits {
+    for tile_left in 0..@width by tile_bits {
+      for top in tile_top..min(tile_top + tile_bits, @height) by word_bits {
+        for left in tile_left..min(tile_left + tile_bits, @width) by word_bits {
+          @transpose_block_into(edit turned, left, top)
+        }
+      }
     }
   }
 
   turned
+}
+
+inline fn Grid.transpose_block_into(self, edit turned: Grid, left: Size, top: Size) {
+  // The rows past the grid's last stay clear, and become the result's padding.
+  var block = [u64(0); word_bits]
+  for i in 0..min(word_bits, @height - top) { block[i] = @row(top + i)[left / word_bits] }
+  transpose_block(edit block)
+  for i in 0..min(word_bits, @width - left) { turned.row(left + i)[top / word_bits] = block[i] }
 }
 
 inline fn transpose_block(edit block: [u64; word_bits]) {
