@@ -1,4 +1,5 @@
-import bitgrid { Grid }
+import bitgrid { BadPicture, Grid, Pattern, Point }
+import ./samples { longest_side }
 
 test "setting a bit changes that bit alone, on either side of a word's edge" {
   x = each(0, 63, 64, 127, 128, 129)
@@ -39,4 +40,25 @@ test "a bad picture's failure says where the problem is" {
   expect Grid.parse("##\n#") fails :uneven_line(2)
   expect Grid.parse("##\n##\n###") fails :uneven_line(3)
   expect Grid.parse("###\n#.é") fails :unknown_character(2, 3)
+  expect "{BadPicture.uneven_line(2)}" == "line 2 isn't as long as the first"
+  expect "{BadPicture.unknown_character(2, 3)}" == "line 2, column 3 is neither # nor ."
+}
+
+// Such a grid takes no memory, so a loop over its long side would be all that a call spent time on.
+test "a grid with no bits may be of any length, and every call on it is quick" {
+  (width, height) = each((0, longest_side), (longest_side, 0))
+  empty = Grid.filled_by(width, height, (_, _) => true)
+  at = Point { x: 1, y: 1 }
+  var grid = Grid.from_bytes(width, height, empty.to_bytes())
+  grid.invert(grid.bounds())
+  grid.draw(empty, at)
+  grid.shift(1, 1, vacated: true)
+  grid.flip_horizontal()
+  grid.flip_vertical()
+  expect grid == empty and grid.cropped(grid.bounds()) == empty
+  expect grid.count_in(grid.bounds()) == 0 and grid.bounding_box() is none
+  expect not grid.touches(empty, at)
+  expect grid.transposed() == Grid.new(height, width)
+  expect grid.grown(Pattern.disc(2), outside: true) == empty
+  expect grid.shrunk(Pattern.disc(2)) == empty
 }

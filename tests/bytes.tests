@@ -34,4 +34,5 @@ test "too few or too many bytes are refused, before any memory is taken" {
   expect Grid.from_bytes(9, 2, [0, 0, 0]) fails WrongSize { expected: 4, found: 3 }
   expect Grid.from_bytes(0, 2, [0]) fails WrongSize { expected: 0, found: 1 }
   expect Grid.from_bytes(longest_side, longest_side, []) fails WrongSize { .. }
+  expect "{WrongSize { expected: 4, found: 3 }}" == "the grid takes 4 bytes, but there are 3"
 }
