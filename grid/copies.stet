@@ -5,11 +5,21 @@ part of bitgrid
 
 // Copies the rectangle `from` of another grid, so that its top left corner lands on `to`.
 pub simd fn Grid.copy_rect(edit self, source: Grid, from: Rect, to: Point, op: Op = :replace) {
+  claim @bounds() == (old self).bounds()
+  claim every x: Int, y: Int {
+    is_copied_to(x, y, source, from, to) or @is_set(x, y) == (old self).is_set(x, y)
+  }
+
   columns = clip_transfer(from.x, to.x, from.width, source.width, @width) else return
   rows = clip_transfer(from.y, to.y, from.height, source.height, @height) else return
   alignment = Alignment.of(columns)
   word_op = WordOp.of(op)
   for i in 0..rows.to.size() {
+    invariant every x: Int, y: Int {
+      (columns.to.start <= x < columns.to.end and rows.to.start <= y < rows.to.end)
+        or @is_set(x, y) == (old self).is_set(x, y)
+    }
+
     alignment.combine(source.row(rows.from + i), edit @row(rows.to.start + i), word_op)
   }
 }
@@ -22,6 +32,11 @@ pub fn Grid.draw(edit self, source: Grid, at: Point, op: Op = :union) {
 // Like `copy_rect`, with this grid as the source. The two rectangles may overlap, and the result is
 // what copying from a snapshot would give.
 pub simd fn Grid.copy_within(edit self, from: Rect, to: Point, op: Op = :replace) {
+  claim @bounds() == (old self).bounds()
+  claim every x: Int, y: Int {
+    is_copied_to(x, y, old self, from, to) or @is_set(x, y) == (old self).is_set(x, y)
+  }
+
   columns = clip_transfer(from.x, to.x, from.width, @width, @width) else return
   rows = clip_transfer(from.y, to.y, from.height, @height, @height) else return
   alignment = Alignment.of(columns)
@@ -30,6 +45,11 @@ pub simd fn Grid.copy_within(edit self, from: Rect, to: Point, op: Op = :replace
   // A copy downward starts at the bottom, so that each row is read before it's written.
   is_downward = rows.to.start > rows.from
   for step in 0..rows.to.size() {
+    invariant every x: Int, y: Int {
+      (columns.to.start <= x < columns.to.end and rows.to.start <= y < rows.to.end)
+        or @is_set(x, y) == (old self).is_set(x, y)
+    }
+
     i = if is_downward { rows.to.size() - 1 - step } else { step }
     alignment.combine_within(
       edit @words,
@@ -45,4 +65,12 @@ pub simd fn Grid.copy_within(edit self, from: Rect, to: Point, op: Op = :replace
 pub fn Grid.shift(edit self, dx: Int, dy: Int, vacated: Bool = false) {
   @copy_within(@bounds(), Point { x: dx, y: dy })
   @fill_outside(Rect { ..@bounds(), x: dx, y: dy }, vacated)
+}
+
+// Whether a position gets its bit from one that's in both the rectangle and the source.
+spec fn is_copied_to(x: Int, y: Int, source: Grid, from: Rect, to: Point) -> Bool {
+  0 <= x - to.x < from.width
+    and 0 <= from.x + x - to.x < source.width
+    and 0 <= y - to.y < from.height
+    and 0 <= from.y + y - to.y < source.height
 }

@@ -1,7 +1,7 @@
 import ../geometry { Transfer }
 import ../operations { WordOp }
 import ./span { Span }
-import ./words { Bit, blend, first_column, straddle, word_bits }
+import ./words { Bit, bit_at, blend, first_column, straddle, word_bits }
 
 // How the words of a source row line up with a span of a destination row. It's the same for every
 // row of a rectangle, so it's worked out once.
@@ -63,6 +63,8 @@ inline fn has_common(source: [u64], words: [u64], shift: Bit) -> Bool {
 
 // Combines a source row into the span of a destination row.
 pub inline fn Alignment.combine(self, source: [u64], edit row: [u64], op: WordOp) {
+  claim @kept_outside(old row, row, 0)
+
   Span { first, last, first_mask, last_mask } = @span
   row[first] = blend(row[first], op.apply(@edge_word(source, first), row[first]), first_mask)
   if first == last { return }
@@ -81,6 +83,8 @@ inline fn combine_words(source: [u64], edit words: [u64], shift: Bit, op: WordOp
 // Like `combine`, for two rows of the same words, which start at `from` and `to`. They may be the
 // same row, so no word is written until all that's needed from it has been read.
 pub inline fn Alignment.combine_within(self, edit words: [u64], from: Size, to: Size, op: WordOp) {
+  claim @kept_outside(old words, words, to)
+
   first = to + @span.first
   last = to + @span.last
   first_bits = @edge_word(words[from..], @span.first)
@@ -107,16 +111,31 @@ inline fn combine_words_within(
   shift: Bit,
   op: WordOp,
 ) {
+  claim same_outside(old words, words, to, count)
+
   in_vectors = count - count % lanes
   if from >= to {
-    for i in 0..in_vectors by lanes {
-      combine_block<lanes>(edit words, from + i, to + i, shift, op)
+    for block in 0..count / lanes {
+      invariant same_outside(old words, words, to, count)
+
+      combine_block<lanes>(edit words, from + block * lanes, to + block * lanes, shift, op)
     }
 
-    for i in in_vectors..count { combine_block<1>(edit words, from + i, to + i, shift, op) }
+    for i in in_vectors..count {
+      invariant same_outside(old words, words, to, count)
+
+      combine_block<1>(edit words, from + i, to + i, shift, op)
+    }
   } else {
-    for i in reverse in_vectors..count { combine_block<1>(edit words, from + i, to + i, shift, op) }
+    for i in reverse in_vectors..count {
+      invariant same_outside(old words, words, to, count)
+
+      combine_block<1>(edit words, from + i, to + i, shift, op)
+    }
+
     for block in reverse 0..count / lanes {
+      invariant same_outside(old words, words, to, count)
+
       combine_block<lanes>(edit words, from + block * lanes, to + block * lanes, shift, op)
     }
   }
@@ -125,6 +144,7 @@ inline fn combine_words_within(
 // Reads the source of all n words before it writes any of them.
 inline fn combine_block<n>(edit words: [u64], from: Size, to: Size, shift: Bit, op: WordOp) {
   require from + n < words.size, to + n <= words.size
+  claim same_outside(old words, words, to, n)
 
   var block = [u64(0); n]
   for k in 0..n {
@@ -133,4 +153,23 @@ inline fn combine_block<n>(edit words: [u64], from: Size, to: Size, shift: Bit, 
 
   for k in 0..n { block[k] = op.apply(block[k], words[to + k]) }
   for k in 0..n { words[to + k] = block[k] }
+}
+
+// Whether two versions of some words differ only in the span of the row that starts at `row`.
+spec fn Alignment.kept_outside(self, before: [u64], after: [u64], row: Int) -> Bool {
+  after.size == before.size and every i in 0..after.size {
+    if row + @span.first <= i <= row + @span.last {
+      every bit in 0..64 {
+        @span.covers((i - row) * word_bits + bit) or bit_at(after[i], bit) == bit_at(before[i], bit)
+      }
+    } else {
+      after[i] == before[i]
+    }
+  }
+}
+
+// Whether they differ only in `count` words, from `start` on.
+spec fn same_outside(before: [u64], after: [u64], start: Int, count: Int) -> Bool {
+  after.size == before.size
+    and every i in 0..after.size { start <= i < start + count or after[i] == before[i] }
 }

@@ -19,7 +19,7 @@ pub fn Span.of(columns: Interval) -> Span {
   Span { first, last, first_mask: first_mask & last_mask, last_mask: first_mask & last_mask }
 }
 
-spec fn Span.covers(self, x: Size) -> Bool {
+pub spec fn Span.covers(self, x: Int) -> Bool {
   word = x / word_bits
   if word == @first {
     bit_at(@first_mask, x % word_bits)
