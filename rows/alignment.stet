@@ -116,26 +116,14 @@ inline fn combine_words_within(
   in_vectors = count - count % lanes
   if from >= to {
     for block in 0..count / lanes {
-      invariant same_outside(old words, words, to, count)
-
       combine_block<lanes>(edit words, from + block * lanes, to + block * lanes, shift, op)
     }
 
-    for i in in_vectors..count {
-      invariant same_outside(old words, words, to, count)
-
-      combine_block<1>(edit words, from + i, to + i, shift, op)
-    }
+    for i in in_vectors..count { combine_block<1>(edit words, from + i, to + i, shift, op) }
   } else {
-    for i in reverse in_vectors..count {
-      invariant same_outside(old words, words, to, count)
-
-      combine_block<1>(edit words, from + i, to + i, shift, op)
-    }
+    for i in reverse in_vectors..count { combine_block<1>(edit words, from + i, to + i, shift, op) }
 
     for block in reverse 0..count / lanes {
-      invariant same_outside(old words, words, to, count)
-
       combine_block<lanes>(edit words, from + block * lanes, to + block * lanes, shift, op)
     }
   }
