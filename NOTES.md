@@ -13,3 +13,12 @@
 5. Two masks touch exactly when a set bit of one lies on a set bit of the other, and the contact that's reported is the first.
 6. Flipping, transposing and cropping to the set bits never lose or invent a set bit.
 7. No position or offset, however far away, makes a call that clips crash or wrap around.
+
+## Other rules
+- Grids are equal only if their sizes are, so a 0 by 2 grid isn't equal to a 0 by 3 one. A side may be 0, and only memory limits a grid's size.
+- Masks that are only side by side don't touch.
+- A shift doesn't wrap around. The bits that leave the grid are lost.
+- A crop always has its rectangle's size, and is clear where that's outside the grid.
+- A grid with no set bits has no bounding box, and is trimmed to 0 by 0.
+- Growing stamps the pattern as it's drawn, and shrinking keeps the positions where it fits as it's drawn. An empty pattern grows any shape to nothing, and shrinks it to a full grid.
+- A picture with uneven lines or any other character is refused, as are bytes of the wrong length. A row's spare bits are ignored when bytes are read, and written as 0.
