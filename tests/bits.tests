@@ -21,6 +21,21 @@ test "nothing outside a full grid is set" (x: Int, y: Int) {
   expect grid.is_set(x, y) == (0 <= x < 64 and 0 <= y < 2)
 }
 
+test "a rule is asked once for each bit, in reading order" {
+  (width, height) = (each(1, 63, 64, 65, 200), each(1, 9))
+  var asked = 0
+  grid = Grid.filled_by(width, height, (x, y) => {
+    expect y * width + x == asked
+    asked += 1
+    asked % 7 < 3
+  })
+
+  expect asked == width * height
+  var expected = Grid.new(width, height)
+  for i in 0..asked { expected.set(i % width, i / width, (i + 1) % 7 < 3) }
+  expect grid == expected
+}
+
 test "grids of different sizes differ, even if they take the same words" {
   expect Grid.new(3, 2) != Grid.new(4, 2)
   expect Grid.new(64, 2) != Grid.new(128, 1)

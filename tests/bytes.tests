@@ -12,11 +12,12 @@ test "the bytes of a grid, worked by hand" {
 test "bytes are read and written at every width, whatever their spare bits hold" {
   var rng = random.new(1)
   order = each(BitOrder.all)
-  for width in 0..=200 {
+  large = [(1, 300), (480, 17), (505, 8), (512, 9), (513, 7), (600, 259), (1100, 24), (5000, 1)]
+  for (width, height) in List.filled_by(201, side => (side, 3)) + large.list() {
     row_size = (width + 7) / 8
-    bytes = rng.bytes(3 * row_size)
-    var expected = Grid.new(width, 3), cleaned = List.filled(bytes.size, u8(0))
-    for y in 0..3 {
+    bytes = rng.bytes(height * row_size)
+    var expected = Grid.new(width, height), cleaned = List.filled(bytes.size, u8(0))
+    for y in 0..height {
       for x in 0..width {
         at = y * row_size + x / 8
         bit = bytes[at] & (u8(1) << if order is :low_first { x % 8 } else { 7 - x % 8 })
@@ -25,7 +26,7 @@ test "bytes are read and written at every width, whatever their spare bits hold"
       }
     }
 
-    expect Grid.from_bytes(width, 3, bytes, order) == expected
+    expect Grid.from_bytes(width, height, bytes, order) == expected
     expect expected.to_bytes(order) == cleaned
   }
 }

@@ -39,6 +39,21 @@ test "a lone bit is found in any column, and only under the other grid" {
   }
 }
 
+test "of two bits in any rows, the higher is found, or the left one if they're level" {
+  block = Grid.filled_by(150, 70, (_, _) => true)
+  at = each(Point { x: 3, y: 2 }, Point { x: -3, y: -2 })
+  for left_y in 0..75 {
+    for right_y in 0..75 {
+      points = [Point { x: 10, y: left_y }, Point { x: 140, y: right_y }]
+      var grid = Grid.new(160, 75)
+      for point in points { grid.set(point.x, point.y) }
+      covered = points.filter(point => at.y <= point.y < at.y + 70)
+      expect grid.first_contact(block, at) == covered.min_by(point => (point.y, point.x))
+      expect grid.touches(block, at) == (covered.size > 0)
+    }
+  }
+}
+
 test "grids that are far apart don't touch" {
   full = Grid.filled_by(70, 3, (_, _) => true)
   for distance in far_away {

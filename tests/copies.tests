@@ -57,6 +57,17 @@ test "a copy works at every pair of alignments" {
   }
 }
 
+test "a copy works at every height" {
+  var rng = random.new(6)
+  before = noise(edit rng, 140, 35)
+  source = noise(edit rng, 130, 35)
+  (width, x) = (each(10, 64, 70), each(0, 60, 130))
+  for height in 0..=35 {
+    area = Rect { x: 59, y: 35 - height, width, height }
+    expect_plain_copy(before, source, area, Point { x, y: height % 3 }, Op.all[height % 16])
+  }
+}
+
 test "a copy may be huge, or far away" {
   var rng = random.new(2)
   before = noise(edit rng, 70, 3)
@@ -98,6 +109,19 @@ test "an overlapping copy works in every direction, by every distance up to five
   op = each(Op.replace, Op.xor)
   for dx in -321..=321 {
     expect_copy_from_snapshot(grid, from, Point { x: from.x + dx, y: from.y + dy }, op)
+  }
+}
+
+test "an overlapping copy of a tall rectangle works by every distance up or down" {
+  var rng = random.new(5)
+  grid = noise(edit rng, 330, 27)
+  from = each(Rect { x: 66, y: 3, width: 190, height: 21 }, grid.bounds())
+  for dx in [-65, -64, -1, 0, 1, 64, 65] {
+    for dy in -18..=18 {
+      for op in [Op.replace, Op.xor] {
+        expect_copy_from_snapshot(grid, from, Point { x: from.x + dx, y: from.y + dy }, op)
+      }
+    }
   }
 }
 

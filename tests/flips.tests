@@ -28,3 +28,8 @@ test "flips work with every amount of padding" {
   var rng = random.new(1)
   for width in 0..=200 { expect_plain_flips(noise(edit rng, width, width % 5)) }
 }
+
+test "flips work at every height" {
+  var rng = random.new(2)
+  for height in 0..=70 { expect_plain_flips(noise(edit rng, 100 + height, height)) }
+}

@@ -19,10 +19,11 @@ pub fn any_length(edit rng: Rng, most: Size) -> Size {
   (64 * rng.below(most / 64 + 1) + rng.below(3) - 1).clamp(0, most)
 }
 
-// Returns a grid of a few rows. They may be long enough for several passes of a vector loop.
+// Returns a grid that may be wide enough, or tall enough, for several passes of a vector loop.
 pub fn any_grid(edit rng: Rng, density: F64 = 0.5) -> Grid {
-  width = any_length(edit rng, if rng.chance(0.3) { 1500 } else { 200 })
-  height = rng.below(7)
+  is_wide = rng.chance(0.3)
+  width = any_length(edit rng, if is_wide { 1500 } else { 200 })
+  height = rng.below(if is_wide or rng.chance(0.4) { 7 } else { 80 })
   noise(edit rng, width, height, density)
 }
 
