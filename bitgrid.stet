@@ -16,10 +16,10 @@ part grid/transposition
 
 import ./geometry { clip, clip_transfer }
 import ./operations { WordOp }
-import ./rows/alignment { Alignment }
-import ./rows/span { Span }
-import ./rows/words {
-  bit_at, first_column, last_column, mask_through, repeated, straddle, with_bit, word_bits,
+import ./strips/alignment { Alignment }
+import ./strips/span { Span }
+import ./strips/words {
+  bit_at, blend, first_column, last_column, mask_through, repeated, straddle, with_bit, word_bits,
   words_for,
 }
 
@@ -27,14 +27,18 @@ pub type Op = operations.Op
 pub type Point = geometry.Point
 pub type Rect = geometry.Rect
 
-// Each row takes `stride` words. The bits after a row's last column are its padding, and everything
-// that writes to `words` leaves them clear. That's what lets `==` and counts take whole words.
+// Each row is packed into `strips` words. The words that hold the same 64 columns of every row are
+// a strip, and `words` has one strip after another, each from top to bottom. All of a strip's words
+// need the same shift and mask, so even a narrow shape can be handled many rows at a time.
+//
+// The bits after a row's last column are its padding, and everything that writes to `words` leaves
+// them clear. That's what lets `==` and counts take whole words.
 pub type Grid {
   pub readonly width: Size,
   pub readonly height: Size,
-  stride: Size,
+  strips: Size,
   words: List<u64>,
-} where stride == words_for(width) and words.size == stride * height
+} where strips == words_for(width) and words.size == strips * height
 
 Grid is Equal
 
@@ -43,9 +47,9 @@ pub fn Grid.new(width: Size, height: Size) -> Grid {
   claim result.width == width and result.height == height
   claim every x: Int, y: Int { not result.is_set(x, y) }
 
-  stride = words_for(width)
-  size = Size.of(i128(stride) * height) else out_of_memory()
-  Grid { width, height, stride, words: List.filled(size, u64(0)) }
+  strips = words_for(width)
+  size = Size.of(i128(strips) * height) else out_of_memory()
+  Grid { width, height, strips, words: List.filled(size, u64(0)) }
 }
 
 // Returns a grid whose bit at (x, y) is `is_set(x, y)`.
@@ -67,7 +71,7 @@ pub fn Grid.contains(self, x: Int, y: Int) -> Bool { 0 <= x < @width and 0 <= y 
 
 // Whether the bit at (x, y) is set. No bit outside the grid is.
 pub fn Grid.is_set(self, x: Int, y: Int) -> Bool {
-  @contains(x, y) and bit_at(@words[y * @stride + x / word_bits], x % word_bits)
+  @contains(x, y) and bit_at(@words[x / word_bits * @height + y], x % word_bits)
 }
 
 // Sets the bit at (x, y), or clears it if `value` is false.
@@ -79,8 +83,13 @@ pub fn Grid.set(edit self, x: Int, y: Int, value: Bool = true) {
     (column == x and row == y) or @is_set(column, row) == (old self).is_set(column, row)
   }
 
-  edit word = @words[y * @stride + x / word_bits]
+  edit word = @words[x / word_bits * @height + y]
   word = with_bit(word, x % word_bits, value)
 }
 
-inline fn Grid.row(self, y: Size) -> edit [u64] { @words[y * @stride..(y + 1) * @stride] }
+inline fn Grid.strip(self, index: Size) -> edit [u64] { @words.chunk(index, @height) }
+
+// Returns the bits of a strip's words that aren't padding.
+inline fn Grid.strip_mask(self, index: Size) -> u64 {
+  mask_through(min(@width - index * word_bits, word_bits) - 1)
+}

@@ -1,6 +1,6 @@
 // The sixteen Boolean operations on a source bit and a destination bit.
 
-import ./rows/words { bit_at, repeated }
+import ./strips/words { bit_at, repeated }
 
 // `Op.of` relies on this order, in which a case's position is its truth table.
 pub type Op =

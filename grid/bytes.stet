@@ -26,16 +26,12 @@ pub fn Grid.from_bytes(
 
   var grid = Grid.new(width, height)
   if bytes.is_empty() { return grid }
-  last_mask = mask_through((width - 1) % word_bits)
   for y in 0..height {
     line = bytes.chunk(y, row_size)
-    edit row = grid.row(y)
-    last = row.size - 1
-    for i in 0..last { row[i] = order.convert(line.load_le64(8 * i)) }
-
-    var rest = u64(0)
-    for byte in reverse line[8 * last..] { rest = (rest <<% 8) | u64(byte) }
-    row[last] = order.convert(rest) & last_mask
+    for strip in 0..grid.strips {
+      word = order.convert(line[8 * strip..].load_le64_padded())
+      grid.strip(strip)[y] = word & grid.strip_mask(strip)
+    }
   }
 
   grid
@@ -47,13 +43,9 @@ pub fn Grid.to_bytes(self, order: BitOrder = :high_first) -> List<u8> {
   var bytes = List.filled(row_size * @height, u8(0))
   if bytes.is_empty() { return bytes }
   for y in 0..@height {
-    edit line = bytes.chunk(y, row_size)
-    row = @row(y)
-    last = row.size - 1
-    for i in 0..last { line.store_le64(8 * i, order.convert(row[i])) }
-
-    rest = order.convert(row[last])
-    for i, edit byte in line[8 * last..] { byte = u8.wrap(rest >> (8 * i)) }
+    for i, edit byte in bytes.chunk(y, row_size) {
+      byte = u8.wrap(order.convert(@strip(i / 8)[y]) >> (i % 8 * 8))
+    }
   }
 
   bytes

@@ -10,12 +10,21 @@ pub simd fn Grid.first_contact(self, other: Grid, at: Point) -> Point? {
   columns = try clip_transfer(0, at.x, other.width, other.width, @width)
   rows = try clip_transfer(0, at.y, other.height, other.height, @height)
   alignment = Alignment.of(columns)
-  for i in 0..rows.to.size() {
-    y = rows.to.start + i
-    if alignment.first_common(other.row(rows.from + i), @row(y)) is some(x) {
-      return Point { x, y }
+  var first: Point? = none, height = rows.to.size()
+  for strip in alignment.span.first..=alignment.span.last {
+    (left, right) = alignment.sources(strip)
+    for i, word in @strip(strip)[rows.to.start..rows.to.start + height] {
+      y = rows.from + i
+      bits = straddle(other.strip(left)[y], other.strip(right)[y], alignment.shift)
+      common = bits & word & alignment.span.mask(strip)
+      if common == 0 { continue }
+
+      // A contact that's further right only comes first if it's higher.
+      first = Point { x: first_column(strip, common), y: rows.to.start + i }
+      height = i
+      break
     }
   }
 
-  none
+  first
 }

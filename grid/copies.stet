@@ -5,8 +5,8 @@ part of bitgrid
 
 // Copies the rectangle `from` of another grid, so that its top left corner lands on `to`.
 pub simd fn Grid.copy_rect(edit self, source: Grid, from: Rect, to: Point, op: Op = :replace) {
-  claim @bounds() == (old self).bounds()
-  claim every x: Int, y: Int {
+  tested claim @bounds() == (old self).bounds()
+  tested claim every x: Int, y: Int {
     is_copied_to(x, y, source, from, to) or @is_set(x, y) == (old self).is_set(x, y)
   }
 
@@ -14,13 +14,13 @@ pub simd fn Grid.copy_rect(edit self, source: Grid, from: Rect, to: Point, op: O
   rows = clip_transfer(from.y, to.y, from.height, source.height, @height) else return
   alignment = Alignment.of(columns)
   word_op = WordOp.of(op)
-  for i in 0..rows.to.size() {
-    invariant every x: Int, y: Int {
-      (columns.to.start <= x < columns.to.end and rows.to.start <= y < rows.to.end)
-        or @is_set(x, y) == (old self).is_set(x, y)
+  for strip in alignment.span.first..=alignment.span.last {
+    (left, right) = alignment.sources(strip)
+    for i, edit word in @strip(strip)[rows.to.start..rows.to.end] {
+      y = rows.from + i
+      bits = straddle(source.strip(left)[y], source.strip(right)[y], alignment.shift)
+      word = blend(word, word_op.apply(bits, word), alignment.span.mask(strip))
     }
-
-    alignment.combine(source.row(rows.from + i), edit @row(rows.to.start + i), word_op)
   }
 }
 
@@ -32,8 +32,8 @@ pub fn Grid.draw(edit self, source: Grid, at: Point, op: Op = :union) {
 // Like `copy_rect`, with this grid as the source. The two rectangles may overlap, and the result is
 // what copying from a snapshot would give.
 pub simd fn Grid.copy_within(edit self, from: Rect, to: Point, op: Op = :replace) {
-  claim @bounds() == (old self).bounds()
-  claim every x: Int, y: Int {
+  tested claim @bounds() == (old self).bounds()
+  tested claim every x: Int, y: Int {
     is_copied_to(x, y, old self, from, to) or @is_set(x, y) == (old self).is_set(x, y)
   }
 
@@ -42,21 +42,19 @@ pub simd fn Grid.copy_within(edit self, from: Rect, to: Point, op: Op = :replace
   alignment = Alignment.of(columns)
   word_op = WordOp.of(op)
 
-  // A copy downward starts at the bottom, so that each row is read before it's written.
+  // A copy starts at the side that it moves toward, so that each word is read before it's written.
+  is_rightward = columns.to.start > columns.from
   is_downward = rows.to.start > rows.from
-  for step in 0..rows.to.size() {
-    invariant every x: Int, y: Int {
-      (columns.to.start <= x < columns.to.end and rows.to.start <= y < rows.to.end)
-        or @is_set(x, y) == (old self).is_set(x, y)
+  span = alignment.span
+  for across in 0..=span.last - span.first {
+    strip = if is_rightward { span.last - across } else { span.first + across }
+    (left, right) = alignment.sources(strip)
+    for step in 0..rows.to.size() {
+      i = if is_downward { rows.to.size() - 1 - step } else { step }
+      bits = straddle(@strip(left)[rows.from + i], @strip(right)[rows.from + i], alignment.shift)
+      edit word = @strip(strip)[rows.to.start + i]
+      word = blend(word, word_op.apply(bits, word), span.mask(strip))
     }
-
-    i = if is_downward { rows.to.size() - 1 - step } else { step }
-    alignment.combine_within(
-      edit @words,
-      (rows.from + i) * @stride,
-      (rows.to.start + i) * @stride,
-      word_op,
-    )
   }
 }
 

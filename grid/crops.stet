@@ -16,23 +16,25 @@ pub fn Grid.trimmed(self) -> Grid { @cropped(@bounding_box() else return Grid.ne
 // Returns the smallest rectangle that holds every set bit, or none if no bit is set.
 pub simd fn Grid.bounding_box(self) -> Rect? {
   (first_word, last_word) = try occupied_ends(@words)
-  top = first_word / @stride
-  bottom = last_word / @stride
-
-  // All the rows, laid over each other.
-  var shadow = copy @row(top)
-  for y in top + 1..=bottom {
-    row = @row(y)
-    for i, edit word in shadow { word |= row[i] }
+  (first, last) = (first_word / @height, last_word / @height)
+  var top = @height, bottom = 0
+  for strip in first..=last {
+    (highest, lowest) = occupied_ends(@strip(strip)) else continue
+    (top, bottom) = (min(top, highest), max(bottom, lowest))
   }
 
-  (first, last) = occupied_ends(shadow) else panic("the top row has a set bit")
-  left = first_column(first, shadow[first])
-  right = last_column(last, shadow[last])
+  left = first_column(first, union_of(@strip(first)))
+  right = last_column(last, union_of(@strip(last)))
   Rect { x: left, y: top, width: right - left + 1, height: bottom - top + 1 }
 }
 
 // Returns the indexes of the first and last words that have a set bit.
-inline fn occupied_ends(row: [u64]) -> (Int, Int)? {
-  (try row.find_where(word => word != 0), try row.find_last_where(word => word != 0))
+inline fn occupied_ends(words: [u64]) -> (Int, Int)? {
+  (try words.find_where(word => word != 0), try words.find_last_where(word => word != 0))
+}
+
+inline fn union_of(words: [u64]) -> u64 {
+  var union = u64(0)
+  for word in words { union |= word }
+  union
 }

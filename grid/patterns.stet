@@ -99,7 +99,7 @@ fn Grid.gathered(self, pattern: Pattern, op: Op, neutral: Bool) -> Grid {
 
   // The margin is for runs that start to the left of the grid.
   margin = longest.length - 1
-  var band = Grid.new(margin + @width, min(band_words.ceil_div(@stride), @height))
+  var band = Grid.new(margin + @width, min(band_words.ceil_div(@strips), @height))
   for top in 0..@height by band.height {
     band.draw(self, Point { x: margin, y: -top }, :replace)
     band.fill_outside(Rect { ..@bounds(), x: margin, y: -top }, neutral)

@@ -14,7 +14,11 @@ pub simd fn Grid.count_in(self, area: Rect) -> Int {
   span = Span.of(clip(area.x, area.width, @width) else return 0)
   rows = clip(area.y, area.height, @height) else return 0
   var total = 0
-  for y in rows.start..rows.end { total += span.count(@row(y)) }
+  for strip in span.first..=span.last {
+    mask = span.mask(strip)
+    for word in @strip(strip)[rows.start..rows.end] { total += (word & mask).count_ones() }
+  }
+
   total
 }
 
@@ -40,5 +44,8 @@ pub simd fn Grid.invert(edit self, area: Rect) { @update(area, word => ~word) }
 inline fn Grid.update(edit self, area: Rect, change: fn(u64) -> u64) {
   span = Span.of(clip(area.x, area.width, @width) else return)
   rows = clip(area.y, area.height, @height) else return
-  for y in rows.start..rows.end { span.update(edit @row(y), change) }
+  for strip in span.first..=span.last {
+    mask = span.mask(strip)
+    for edit word in @strip(strip)[rows.start..rows.end] { word = blend(word, change(word), mask) }
+  }
 }

@@ -26,9 +26,9 @@ pub simd fn Grid.transposed(self) -> Grid {
 inline fn Grid.transpose_block_into(self, edit turned: Grid, left: Size, top: Size) {
   // The rows past the grid's last stay clear, and become the result's padding.
   var block = [u64(0); word_bits]
-  for i in 0..min(word_bits, @height - top) { block[i] = @row(top + i)[left / word_bits] }
+  for i in 0..min(word_bits, @height - top) { block[i] = @strip(left / word_bits)[top + i] }
   transpose_block(edit block)
-  for i in 0..min(word_bits, @width - left) { turned.row(left + i)[top / word_bits] = block[i] }
+  for i in 0..min(word_bits, @width - left) { turned.strip(top / word_bits)[left + i] = block[i] }
 }
 
 inline fn transpose_block(edit block: [u64; word_bits]) {
