@@ -14,18 +14,24 @@ part grid/pictures
 part grid/rectangles
 part grid/transposition
 
-import ./geometry { clip, clip_transfer }
+import ./geometry { Transfer, clip, clip_transfer }
 import ./operations { WordOp }
 import ./strips/alignment { Alignment }
 import ./strips/span { Span }
+import ./strips/stretch { Stretch, combine_vectors }
+import ./strips/vectors { each_vector, lanes, load, store, vector_of }
 import ./strips/words {
-  bit_at, blend, first_column, last_column, mask_through, repeated, straddle, with_bit, word_bits,
-  words_for,
+  bit_at, blend, first_column, last_column, mask_from, mask_through, repeated, straddle, with_bit,
+  word_bits, words_for,
 }
 
 pub type Op = operations.Op
 pub type Point = geometry.Point
 pub type Rect = geometry.Rect
+
+// These follow a grid's last strip, so that a vector can start at any of its words. They stay
+// clear.
+const spare_words = lanes - 1
 
 // Each row is packed into `strips` words. The words that hold the same 64 columns of every row are
 // a strip, and `words` has one strip after another, each from top to bottom. All of a strip's words
@@ -38,7 +44,7 @@ pub type Grid {
   pub readonly height: Size,
   strips: Size,
   words: List<u64>,
-} where strips == words_for(width) and words.size == strips * height
+} where strips == words_for(width) and words.size == strips * height + spare_words
 
 Grid is Equal
 
@@ -48,7 +54,7 @@ pub fn Grid.new(width: Size, height: Size) -> Grid {
   claim every x: Int, y: Int { not result.is_set(x, y) }
 
   strips = words_for(width)
-  size = Size.of(i128(strips) * height) else out_of_memory()
+  size = Size.of(i128(strips) * height + spare_words) else out_of_memory()
   Grid { width, height, strips, words: List.filled(size, u64(0)) }
 }
 
@@ -87,7 +93,24 @@ pub fn Grid.set(edit self, x: Int, y: Int, value: Bool = true) {
   word = with_bit(word, x % word_bits, value)
 }
 
+fn Grid.has_no_bits(self) -> Bool { @width == 0 or @height == 0 }
+
+// Returns the index of the word that holds a bit.
+inline fn Grid.index(self, x: Size, y: Size) -> Size {
+  require @contains(x, y)
+  claim result == x / word_bits * @height + y
+  claim result + @height - y + spare_words <= @words.size
+
+  x / word_bits * @height + y
+}
+
 inline fn Grid.strip(self, index: Size) -> edit [u64] { @words.chunk(index, @height) }
+
+// Returns `size` words from row y of a strip on, and those that their last vector may reach.
+inline fn Grid.words_from(self, strip: Size, y: Size, size: Size) -> edit [u64] {
+  start = strip * @height + y
+  @words[start..start + size + spare_words]
+}
 
 // Returns the bits of a strip's words that aren't padding.
 inline fn Grid.strip_mask(self, index: Size) -> u64 {

@@ -1,5 +1,6 @@
 // The sixteen Boolean operations on a source bit and a destination bit.
 
+import arrays
 import ./strips/words { bit_at, repeated }
 
 // `Op.of` relies on this order, in which a case's position is its truth table.
@@ -59,7 +60,11 @@ pub fn Op.of(rule: pure fn(Bool, Bool) -> Bool) -> Op {
 // so one loop with no branches serves all sixteen.
 pub type WordOp { constant: u64, source: u64, destination: u64, both: u64 }
 
-pub fn WordOp.of(op: Op) -> WordOp {
+pub inline fn WordOp.of(op: Op) -> WordOp { word_ops[Int(op)] }
+
+const word_ops = arrays.map(Op.all, terms_of)
+
+fn terms_of(op: Op) -> WordOp {
   neither = repeated(op.apply(false, false))
   source = repeated(op.apply(true, false))
   destination = repeated(op.apply(false, true))

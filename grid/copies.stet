@@ -4,24 +4,62 @@
 part of bitgrid
 
 // Copies the rectangle `from` of another grid, so that its top left corner lands on `to`.
-pub simd fn Grid.copy_rect(edit self, source: Grid, from: Rect, to: Point, op: Op = :replace) {
+pub inline fn Grid.copy_rect(edit self, source: Grid, from: Rect, to: Point, op: Op = :replace) {
   tested claim @bounds() == (old self).bounds()
   tested claim every x: Int, y: Int {
     is_copied_to(x, y, source, from, to) or @is_set(x, y) == (old self).is_set(x, y)
   }
 
+  is_small = 0 < from.width <= word_bits and 0 < from.height <= 4 * lanes
+  if is_small and source.encloses(from) and @encloses(Rect { ..from, x: to.x, y: to.y }) {
+    match from.height.ceil_div(lanes) {
+      1 => @copy_small<1>(source, from, to, op)
+      2 => @copy_small<2>(source, from, to, op)
+      3 => @copy_small<3>(source, from, to, op)
+      else => @copy_small<4>(source, from, to, op)
+    }
+  } else {
+    @copy_clipped(source, from, to, op)
+  }
+}
+
+inline fn Grid.encloses(self, area: Rect) -> Bool {
+  0 <= area.x <= @width - area.width and 0 <= area.y <= @height - area.height
+}
+
+// Copies a rectangle of n vectors, such as a glyph, whose time would otherwise go mostly on setting
+// up loops. Each row fits in a word, which is rotated to its place in one strip or two.
+simd fn Grid.copy_small<n>(edit self, source: Grid, from: Rect, to: Point, op: Op) {
+  require 0 < from.width <= word_bits, (n - 1) * lanes < from.height <= n * lanes
+  require source.encloses(from), @encloses(Rect { ..from, x: to.x, y: to.y })
+
+  left = source.index(from.x, from.y)
+  right = source.index(from.x + from.width - 1, from.y)
+  in_left = mask_from(from.x % word_bits)
+  var bits = [[u64(0); lanes]; n]
+  for i in 0..n {
+    lefts = load(source.words, left + i * lanes)
+    rights = load(source.words, right + i * lanes)
+    bits[i] =
+      vector_of(lane => blend(rights[lane], lefts[lane], in_left).rotate_left(to.x - from.x))
+  }
+
+  at = @index(to.x, to.y)
+  start = to.x % word_bits
+  row = mask_through(from.width - 1)
+  combine_vectors(edit @words, at, bits, from.height, row <<% start, op)
+  if start + from.width > word_bits {
+    combine_vectors(edit @words, at + @height, bits, from.height, row >> (word_bits - start), op)
+  }
+}
+
+simd fn Grid.copy_clipped(edit self, source: Grid, from: Rect, to: Point, op: Op) {
   columns = clip_transfer(from.x, to.x, from.width, source.width, @width) else return
   rows = clip_transfer(from.y, to.y, from.height, source.height, @height) else return
-  alignment = Alignment.of(columns)
   word_op = WordOp.of(op)
-  for strip in alignment.span.first..=alignment.span.last {
-    (left, right) = alignment.sources(strip)
-    for i, edit word in @strip(strip)[rows.to.start..rows.to.end] {
-      y = rows.from + i
-      bits = straddle(source.strip(left)[y], source.strip(right)[y], alignment.shift)
-      word = blend(word, word_op.apply(bits, word), alignment.span.mask(strip))
-    }
-  }
+  each_stretch(columns, rows, source.height, @height, stretch => {
+    stretch.combine(source.words, edit @words, word_op)
+  })
 }
 
 // Copies all of another grid, so that its top left corner lands on `at`.
@@ -39,22 +77,36 @@ pub simd fn Grid.copy_within(edit self, from: Rect, to: Point, op: Op = :replace
 
   columns = clip_transfer(from.x, to.x, from.width, @width, @width) else return
   rows = clip_transfer(from.y, to.y, from.height, @height, @height) else return
-  alignment = Alignment.of(columns)
   word_op = WordOp.of(op)
 
-  // A copy starts at the side that it moves toward, so that each word is read before it's written.
-  is_rightward = columns.to.start > columns.from
-  is_downward = rows.to.start > rows.from
-  span = alignment.span
-  for across in 0..=span.last - span.first {
-    strip = if is_rightward { span.last - across } else { span.first + across }
-    (left, right) = alignment.sources(strip)
-    for step in 0..rows.to.size() {
-      i = if is_downward { rows.to.size() - 1 - step } else { step }
-      bits = straddle(@strip(left)[rows.from + i], @strip(right)[rows.from + i], alignment.shift)
-      edit word = @strip(strip)[rows.to.start + i]
-      word = blend(word, word_op.apply(bits, word), span.mask(strip))
-    }
+  // A copy starts at the end that it moves toward, so that each word is read before it's written.
+  is_backward = (rows.to.start, columns.to.start) > (rows.from, columns.from)
+  each_stretch(columns, rows, @height, @height, stretch => {
+    stretch.combine_within(edit @words, word_op, is_backward)
+  })
+}
+
+// Cuts a clipped copy into stretches. If it moves bits to the right, it starts from the right.
+inline fn each_stretch(
+  columns: Transfer,
+  rows: Transfer,
+  source_height: Size,
+  height: Size,
+  visit: fn(Stretch),
+) {
+  alignment = Alignment.of(columns)
+  count = alignment.span.group_count(rows.to.size() == max(source_height, height))
+  for i in 0..count {
+    group = alignment.span.group(if alignment.offset < 0 { count - 1 - i } else { i }, count)
+    (left, right) = alignment.sources(group.first)
+    visit(Stretch {
+      left: left * source_height + rows.from,
+      right: right * source_height + rows.from,
+      shift: alignment.shift,
+      to: group.first * height + rows.to.start,
+      size: group.strips * rows.to.size(),
+      mask: group.mask,
+    })
   }
 }
 

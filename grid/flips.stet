@@ -4,7 +4,7 @@ part of bitgrid
 
 // Swaps left and right.
 pub simd fn Grid.flip_horizontal(edit self) {
-  if @words.is_empty() { return }
+  if @has_no_bits() { return }
 
   for left in 0..@strips / 2 {
     @words.edit_split((@strips - 1 - left) * @height, (edit before, edit after) => {

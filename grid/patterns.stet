@@ -94,7 +94,7 @@ const band_words = 1024
 fn Grid.gathered(self, pattern: Pattern, op: Op, neutral: Bool) -> Grid {
   var gathered = Grid.new(@width, @height)
   if neutral { gathered.fill(@bounds()) }
-  if @words.is_empty() { return gathered }
+  if @has_no_bits() { return gathered }
   longest = pattern.runs.last() else return gathered
 
   // The margin is for runs that start to the left of the grid.

@@ -44,8 +44,15 @@ pub simd fn Grid.invert(edit self, area: Rect) { @update(area, word => ~word) }
 inline fn Grid.update(edit self, area: Rect, change: fn(u64) -> u64) {
   span = Span.of(clip(area.x, area.width, @width) else return)
   rows = clip(area.y, area.height, @height) else return
-  for strip in span.first..=span.last {
-    mask = span.mask(strip)
-    for edit word in @strip(strip)[rows.start..rows.end] { word = blend(word, change(word), mask) }
+  count = span.group_count(rows.size() == @height)
+  for i in 0..count {
+    group = span.group(i, count)
+    size = group.strips * rows.size()
+    edit words = @words_from(group.first, rows.start, size)
+    each_vector(size, group.mask, (at, masks) => {
+      before = load(words, at)
+      after = vector_of(lane => blend(before[lane], change(before[lane]), masks[lane]))
+      store(edit words, at, after)
+    })
   }
 }

@@ -9,7 +9,7 @@ const tile_bits = 512
 // Returns a grid whose rows are this one's columns, so that the bit at (x, y) goes to (y, x).
 pub simd fn Grid.transposed(self) -> Grid {
   var turned = Grid.new(@height, @width)
-  if @words.is_empty() { return turned }
+  if @has_no_bits() { return turned }
   for tile_top in 0..@height by tile_bits {
     for tile_left in 0..@width by tile_bits {
       for top in tile_top..min(tile_top + tile_bits, @height) by word_bits {

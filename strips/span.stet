@@ -34,3 +34,21 @@ pub spec fn Span.covers(self, x: Int) -> Bool {
 pub inline fn Span.mask(self, strip: Size) -> u64 {
   (@first_mask | repeated(strip != @first)) & (@last_mask | repeated(strip != @last))
 }
+
+// Strips that are side by side and have the same mask, from `first` on.
+pub data Group { first: Size, strips: Size, mask: u64 }
+
+// A rectangle is taken a group at a time, and a group is usually one strip. But if the rectangle is
+// as tall as its grid, the strips between the first and the last join up in memory, and are one
+// group. That keeps a grid of only a few rows from wasting most of each vector.
+pub inline fn Span.group_count(self, is_full_height: Bool) -> Size {
+  strips = @last - @first + 1
+  if is_full_height { min(strips, 3) } else { strips }
+}
+
+// Returns one of the span's `count` groups.
+pub inline fn Span.group(self, index: Size, count: Size) -> Group {
+  joined = @last - @first + 1 - count
+  first = @first + index + Int(index > 1) * joined
+  Group { first, strips: 1 + Int(index == 1) * joined, mask: @mask(first) }
+}

@@ -1,0 +1,47 @@
+// Words that are handled together, which are usually the same columns of eight rows.
+
+pub const lanes = 8
+
+pub type Vector = [u64; lanes]
+
+pub inline fn vector_of(word: fn(Int) -> u64) -> Vector {
+  var vector = [u64(0); lanes]
+  for lane in 0..lanes { vector[lane] = word(lane) }
+  vector
+}
+
+pub inline fn load(words: [u64], at: Int) -> Vector {
+  require 0 <= at <= words.size - lanes
+
+  vector_of(lane => words[at + lane])
+}
+
+pub inline fn store(edit words: [u64], at: Int, vector: Vector) {
+  require 0 <= at <= words.size - lanes
+
+  for lane in 0..lanes { words[at + lane] = vector[lane] }
+}
+
+// Returns a vector that has `word` in its first `count` lanes, and is clear in the rest.
+pub inline fn first_lanes(count: Int, word: u64) -> Vector {
+  vector_of(lane => if lane < count { word } else { 0 })
+}
+
+// Covers `size` words with vectors, and calls `step` with the start and the masks of each. A lane's
+// mask is `mask`, or clear if it's past the last word.
+pub inline fn each_vector(size: Size, mask: u64, step: fn(Int, Vector)) {
+  require size > 0
+
+  last = (size - 1) / lanes * lanes
+  for at in 0..last by lanes { step(at, [mask; lanes]) }
+  step(last, first_lanes(size - last, mask))
+}
+
+// Like `each_vector`, from the last vector to the first.
+pub inline fn each_vector_backward(size: Size, mask: u64, step: fn(Int, Vector)) {
+  require size > 0
+
+  whole = (size - 1) / lanes
+  step(whole * lanes, first_lanes(size - whole * lanes, mask))
+  for i in reverse 0..whole { step(i * lanes, [mask; lanes]) }
+}
