@@ -14,12 +14,14 @@ part grid/pictures
 part grid/rectangles
 part grid/transposition
 
+import hint
 import ./geometry { Transfer, clip, clip_transfer }
 import ./operations { WordOp }
 import ./strips/alignment { Alignment }
+import ./strips/overlap { Overlap }
 import ./strips/span { Span }
 import ./strips/stretch { Stretch, combine_vectors }
-import ./strips/vectors { each_vector, lanes, load, store, vector_of }
+import ./strips/vectors { each_vector, find_set_word, lanes, load, store, union_of, vector_of }
 import ./strips/words {
   bit_at, blend, first_column, last_column, mask_from, mask_through, repeated, straddle, with_bit,
   word_bits, words_for,
@@ -94,6 +96,10 @@ pub fn Grid.set(edit self, x: Int, y: Int, value: Bool = true) {
 }
 
 fn Grid.has_no_bits(self) -> Bool { @width == 0 or @height == 0 }
+
+inline fn Grid.encloses(self, area: Rect) -> Bool {
+  0 <= area.x <= @width - area.width and 0 <= area.y <= @height - area.height
+}
 
 // Returns the index of the word that holds a bit.
 inline fn Grid.index(self, x: Size, y: Size) -> Size {

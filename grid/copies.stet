@@ -23,10 +23,6 @@ pub inline fn Grid.copy_rect(edit self, source: Grid, from: Rect, to: Point, op:
   }
 }
 
-inline fn Grid.encloses(self, area: Rect) -> Bool {
-  0 <= area.x <= @width - area.width and 0 <= area.y <= @height - area.height
-}
-
 // Copies a rectangle of n vectors, such as a glyph, whose time would otherwise go mostly on setting
 // up loops. Each row fits in a word, which is rotated to its place in one strip or two.
 simd fn Grid.copy_small<n>(edit self, source: Grid, from: Rect, to: Point, op: Op) {

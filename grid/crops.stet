@@ -23,8 +23,8 @@ pub simd fn Grid.bounding_box(self) -> Rect? {
     (top, bottom) = (min(top, highest), max(bottom, lowest))
   }
 
-  left = first_column(first, union_of(@strip(first)))
-  right = last_column(last, union_of(@strip(last)))
+  left = first_column(first, shadow_of(@strip(first)))
+  right = last_column(last, shadow_of(@strip(last)))
   Rect { x: left, y: top, width: right - left + 1, height: bottom - top + 1 }
 }
 
@@ -33,7 +33,7 @@ inline fn occupied_ends(words: [u64]) -> (Int, Int)? {
   (try words.find_where(word => word != 0), try words.find_last_where(word => word != 0))
 }
 
-inline fn union_of(words: [u64]) -> u64 {
+inline fn shadow_of(words: [u64]) -> u64 {
   var union = u64(0)
   for word in words { union |= word }
   union

@@ -27,6 +27,26 @@ pub inline fn first_lanes(count: Int, word: u64) -> Vector {
   vector_of(lane => if lane < count { word } else { 0 })
 }
 
+pub inline fn union_of(a: Vector, b: Vector) -> Vector { vector_of(lane => a[lane] | b[lane]) }
+
+// Returns the index of the first of `size` words that isn't clear. `words_from` returns the vector
+// that starts at an index, and any lanes past the last word are ignored.
+pub inline fn find_set_word(size: Size, words_from: fn(Int) -> Vector) -> Int? {
+  for at in 0..size by lanes {
+    words = words_from(at)
+    var set_lanes = u8(0)
+    for lane in 0..lanes {
+      set_lanes |= if words[lane] != 0 { u8(1) << lane } else { 0 }
+    }
+
+    if set_lanes == 0 { continue }
+    found = at + set_lanes.trailing_zeros()
+    return if found < size { found } else { none }
+  }
+
+  none
+}
+
 // Covers `size` words with vectors, and calls `step` with the start and the masks of each. A lane's
 // mask is `mask`, or clear if it's past the last word.
 pub inline fn each_vector(size: Size, mask: u64, step: fn(Int, Vector)) {
