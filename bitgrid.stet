@@ -15,7 +15,8 @@ part grid/rectangles
 part grid/transposition
 
 import hint
-import ./geometry { Transfer, clip, clip_transfer }
+import cpu/simd512
+import ./geometry { Interval, Transfer, clip, clip_transfer }
 import ./operations { WordOp }
 import ./strips/alignment { Alignment }
 import ./strips/overlap { Overlap }
