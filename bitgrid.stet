@@ -20,6 +20,7 @@ import ./geometry { Interval, Transfer, clip, clip_transfer }
 import ./operations { WordOp }
 import ./strips/alignment { Alignment }
 import ./strips/overlap { Overlap }
+import ./strips/smears { Line, Neighborhood, Smears, Strip, max_reach }
 import ./strips/span { Span }
 import ./strips/stretch { Stretch, combine_vectors }
 import ./strips/vectors { each_vector, find_set_word, lanes, load, store, union_of, vector_of }
@@ -57,8 +58,7 @@ pub fn Grid.new(width: Size, height: Size) -> Grid {
   claim every x: Int, y: Int { not result.is_set(x, y) }
 
   strips = words_for(width)
-  size = Size.of(i128(strips) * height + spare_words) else out_of_memory()
-  Grid { width, height, strips, words: List.filled(size, u64(0)) }
+  Grid { width, height, strips, words: List.filled(word_count(strips, height), u64(0)) }
 }
 
 // Returns a grid whose bit at (x, y) is `is_set(x, y)`.
@@ -70,6 +70,26 @@ pub fn Grid.filled_by(width: Size, height: Size, is_set: fn(Int, Int) -> Bool) -
   }
 
   grid
+}
+
+// Returns a grid whose strips are made in turn, so that its words needn't be cleared first.
+// `add_strip` appends one in whole vectors, and the words that are too many are dropped.
+inline fn Grid.by_strips(width: Size, height: Size, add_strip: fn(Size, edit List<u64>)) -> Grid {
+  if width == 0 or height == 0 { return Grid.new(width, height) }
+  strips = words_for(width)
+  var words = List<u64>()
+  words.reserve_exact(word_count(strips, height))
+  for strip in 0..strips {
+    add_strip(strip, edit words)
+    words.truncate((strip + 1) * height)
+  }
+
+  words.grow_by(spare_words, 0)
+  Grid { width, height, strips, words }
+}
+
+inline fn word_count(strips: Size, height: Size) -> Size {
+  Size.of(i128(strips) * height + spare_words) else out_of_memory()
 }
 
 // Returns the rectangle that covers the whole grid.
@@ -122,4 +142,13 @@ inline fn Grid.words_from(self, strip: Size, y: Size, size: Size) -> edit [u64] 
 // Returns the bits of a strip's words that aren't padding.
 inline fn Grid.strip_mask(self, index: Size) -> u64 {
   mask_through(min(@width - index * word_bits, word_bits) - 1)
+}
+
+// Returns a strip. If the grid has none at this index, another stands in with all its bits masked.
+inline fn Grid.strip_or_outside(self, index: Int) -> Strip {
+  nearest = index.clamp(0, @strips - 1)
+  Strip {
+    words: @words_from(nearest, 0, @height),
+    mask: @strip_mask(nearest) & repeated(index == nearest),
+  }
 }

@@ -52,6 +52,15 @@ fn Pattern.reflected(self) -> Pattern {
   Pattern { runs: @runs.map(run => Run { ..run, x: 1 - run.x - run.length, y: -run.y }) }
 }
 
+// Returns the pattern's rows if they suit `smeared`, as those of most squares, diamonds and discs
+// do.
+fn Pattern.centered_lines(self) -> List<Line>? {
+  is_suited =
+    @runs.all(run => run.length == 1 - 2 * run.x and max(-run.x, run.y.abs()) <= max_reach)
+  if @runs.is_empty() or not is_suited { return none }
+  @runs.map(run => Line { y: run.y, reach: -run.x })
+}
+
 // Returns where the origin can be in `area` with none of the pattern sticking out.
 fn Pattern.room_in(self, area: Rect) -> Rect {
   var left = area.x, right = area.x + area.width, top = area.y, bottom = area.y + area.height
@@ -69,6 +78,7 @@ fn Pattern.room_in(self, area: Rect) -> Rect {
 // bits beyond the edge are taken to be `outside`.
 pub fn Grid.grown(self, pattern: Pattern, outside: Bool = false) -> Grid {
   reflected = pattern.reflected()
+  if reflected.centered_lines() is some(lines) { return @smeared(lines, outside, (a, b) => a | b) }
   var grown = @gathered(reflected, :union, neutral: false)
   if outside { grown.fill_outside(reflected.room_in(@bounds()), true) }
   grown
@@ -77,13 +87,32 @@ pub fn Grid.grown(self, pattern: Pattern, outside: Bool = false) -> Grid {
 // Returns a grid of the same size, which is set wherever the pattern would cover only set bits of
 // this one. The bits beyond the edge are taken to be `outside`.
 pub fn Grid.shrunk(self, pattern: Pattern, outside: Bool = false) -> Grid {
+  if pattern.centered_lines() is some(lines) { return @smeared(lines, outside, (a, b) => a & b) }
   var shrunk = @gathered(pattern, :intersect, neutral: true)
   if not outside { shrunk.fill_outside(pattern.room_in(@bounds()), false) }
   shrunk
 }
 
-// A band of rows has about this many words, so that it stays in the processor's nearest cache.
+// Combines, for each position, the bits that a pattern of centered lines covers from there.
+fn Grid.smeared(self, lines: [Line], outside: Bool, combine: fn(u64, u64) -> u64) -> Grid {
+  var smears = Smears.new(lines, @height)
+  Grid.by_strips(@width, @height, (strip, edit words) => {
+    source = Neighborhood {
+      left: @strip_or_outside(strip - 1),
+      middle: @strip_or_outside(strip),
+      right: @strip_or_outside(strip + 1),
+      height: @height,
+      outside: repeated(outside),
+    }
+
+    smears.apply(source, edit words, combine)
+  })
+}
+
+// A band of rows has about this many words, so that it stays in the processor's nearest cache. But
+// it needs enough rows to be worth setting up each strip for.
 const band_words = 1024
+const least_band_rows = 128
 
 // Combines, for each position, the bits of this grid that the pattern covers from there. `neutral`
 // is the bit that `op` ignores.
@@ -99,7 +128,8 @@ fn Grid.gathered(self, pattern: Pattern, op: Op, neutral: Bool) -> Grid {
 
   // The margin is for runs that start to the left of the grid.
   margin = longest.length - 1
-  var band = Grid.new(margin + @width, min(band_words.ceil_div(@strips), @height))
+  band_rows = max(band_words.ceil_div(@strips), least_band_rows)
+  var band = Grid.new(margin + @width, min(band_rows, @height))
   for top in 0..@height by band.height {
     band.draw(self, Point { x: margin, y: -top }, :replace)
     band.fill_outside(Rect { ..@bounds(), x: margin, y: -top }, neutral)

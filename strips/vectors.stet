@@ -22,6 +22,15 @@ pub inline fn store(edit words: [u64], at: Int, vector: Vector) {
   for lane in 0..lanes { words[at + lane] = vector[lane] }
 }
 
+// How many words ahead a pass over a large grid asks for memory, so that it arrives in time.
+pub const prefetch_distance = 512
+
+// Appends a vector, or several.
+pub inline fn append<n>(edit words: List<u64>, more: [u64; n]) {
+  for at in 0..n by lanes { words.prefetch(words.size + prefetch_distance + at) }
+  words.extend(more)
+}
+
 // Returns a vector that has `word` in its first `count` lanes, and is clear in the rest.
 pub inline fn first_lanes(count: Int, word: u64) -> Vector {
   vector_of(lane => if lane < count { word } else { 0 })

@@ -1,6 +1,6 @@
 import bitgrid { Grid, Pattern, Point }
-import random
-import ./samples { any_grid, noise, set_points }
+import random { Rng }
+import ./samples { any_grid, any_length, noise, set_points }
 
 fn expect_plain_results(grid: Grid, shape: Grid, origin: Point) {
   pattern = Pattern.new(shape, origin)
@@ -68,4 +68,37 @@ test "no seam shows on a grid of several bands" {
   (width, height) = each((10, 2500), (700, 250), (70_000, 4))
   grid = noise(edit rng, width, height, each(0.1, 0.9))
   expect_plain_results(grid, Grid.parse("#.##\n.#..\n####"), Point { x: 2, y: 1 })
+}
+
+// Returns a shape whose rows reach this far on each side of its middle. A row of -1 is empty.
+fn centered_shape(reaches: [Int]) -> Grid {
+  middle = max(reaches.max() else 0, 0)
+  Grid.filled_by(2 * middle + 1, reaches.size, (x, y) => (x - middle).abs() <= reaches[y])
+}
+
+// About half of each result is set, so that mistakes show.
+fn expect_plain_on_noise(edit rng: Rng, width: Size, height: Size, shape: Grid, origin_y: Size) {
+  origin = Point { x: shape.width / 2, y: origin_y }
+  density = 0.7 / F64(shape.count() + 1)
+  expect_plain_results(noise(edit rng, width, height, density), shape, origin)
+  expect_plain_results(noise(edit rng, width, height, 1.0 - density), shape, origin)
+}
+
+test "patterns whose rows are centered agree with plain versions" (seed: u64) {
+  var rng = random.new(seed)
+  shape = centered_shape(List.filled_by(rng.between(1, 11), _ => rng.between(-1, 3)))
+  (width, height, origin_y) = (any_length(edit rng, 200), rng.below(20), rng.below(shape.height))
+  expect_plain_on_noise(edit rng, width, height, shape, origin_y)
+}
+
+test "a centered pattern may have any reach" {
+  var rng = random.new(3)
+  reach = each(0..=34)
+  expect_plain_on_noise(edit rng, 150, 11, centered_shape([reach / 2, reach, 0]), 1)
+}
+
+test "no seam shows when a centered pattern takes several bands" {
+  var rng = random.new(4)
+  shape = centered_shape([1, -1, -1, 0, -1, -1, -1, -1, -1, 2])
+  expect_plain_on_noise(edit rng, 66, each(64, 256, 257, 587), shape, each(0, 4, 9))
 }
