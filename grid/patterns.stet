@@ -95,7 +95,7 @@ pub fn Grid.shrunk(self, pattern: Pattern, outside: Bool = false) -> Grid {
 
 // Combines, for each position, the bits that a pattern of centered lines covers from there.
 fn Grid.smeared(self, lines: [Line], outside: Bool, combine: fn(u64, u64) -> u64) -> Grid {
-  var smears = Smears.new(lines, @height)
+  var smears = Smears.new(lines)
   Grid.by_strips(@width, @height, (strip, edit words) => {
     source = Neighborhood {
       left: @strip_or_outside(strip - 1),

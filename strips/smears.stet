@@ -33,7 +33,7 @@ pub data Neighborhood { left: Strip, middle: Strip, right: Strip, height: Size, 
 // index that each line of the pattern reads for the band's first row.
 pub type Smears { words: List<u64>, starts: List<u32>, reach: Reach, above: Reach, below: Reach }
 
-pub fn Smears.new(lines: [Line], height: Size) -> Smears {
+pub fn Smears.new(lines: [Line]) -> Smears {
   var reach = 1, above = 0, below = 0
   for line in lines {
     while reach < line.reach { reach *= 2 }

@@ -42,18 +42,38 @@ pub inline fn union_of(a: Vector, b: Vector) -> Vector { vector_of(lane => a[lan
 // that starts at an index, and any lanes past the last word are ignored.
 pub inline fn find_set_word(size: Size, words_from: fn(Int) -> Vector) -> Int? {
   for at in 0..size by lanes {
-    words = words_from(at)
-    var set_lanes = u8(0)
-    for lane in 0..lanes {
-      set_lanes |= if words[lane] != 0 { u8(1) << lane } else { 0 }
-    }
-
-    if set_lanes == 0 { continue }
-    found = at + set_lanes.trailing_zeros()
-    return if found < size { found } else { none }
+    found = set_lanes(words_from(at))
+    if found == 0 { continue }
+    index = at + found.trailing_zeros()
+    return if index < size { index } else { none }
   }
 
   none
+}
+
+// Like `find_set_word`, for words in memory that have spare ones after them.
+pub inline fn first_set_word(words: [u64], size: Size) -> Int? {
+  find_set_word(size, at => load(words, at))
+}
+
+pub inline fn last_set_word(words: [u64], size: Size) -> Int? {
+  for i in reverse 0..size.ceil_div(lanes) {
+    (vector, masks) = (load(words, i * lanes), first_lanes(size - i * lanes, u64.max_value()))
+    found = set_lanes(vector_of(lane => vector[lane] & masks[lane]))
+    if found != 0 { return i * lanes + found.bit_width() - 1 }
+  }
+
+  none
+}
+
+// Returns a bit for each lane, which is set unless the lane is clear.
+inline fn set_lanes(vector: Vector) -> u8 {
+  var found = u8(0)
+  for lane in 0..lanes {
+    found |= if vector[lane] != 0 { u8(1) << lane } else { 0 }
+  }
+
+  found
 }
 
 // Covers `size` words with vectors, and calls `step` with the start and the masks of each. A lane's

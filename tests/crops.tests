@@ -1,6 +1,6 @@
 import bitgrid { Grid, Point, Rect }
 import random
-import ./samples { any_grid, any_rect, far_away, set_points }
+import ./samples { any_grid, any_length, any_rect, far_away, set_points }
 
 fn plain_bounding_box(points: [Point]) -> Rect? {
   xs = points.map(point => point.x)
@@ -45,4 +45,13 @@ test "a crop has its rectangle's size, and is clear where that's outside the gri
   for at in far_away {
     expect grid.cropped(Rect { x: at, y: at, width: 3, height: 2 }) == Grid.new(3, 2)
   }
+}
+
+test "a crop may start and end anywhere inside the grid" (seed: u64) {
+  var rng = random.new(seed)
+  grid = any_grid(edit rng)
+  (x, y) = (any_length(edit rng, grid.width), rng.below(grid.height + 1))
+  (width, height) = (any_length(edit rng, grid.width - x), rng.below(grid.height - y + 1))
+  expect grid.cropped(Rect { x, y, width, height })
+    == Grid.filled_by(width, height, (column, row) => grid.is_set(x + column, y + row))
 }
