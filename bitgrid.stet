@@ -24,8 +24,8 @@ import ./strips/smears { Line, Neighborhood, Smears, Strip, max_reach }
 import ./strips/span { Span }
 import ./strips/stretch { Stretch, combine_vectors }
 import ./strips/vectors {
-  append, each_vector, find_set_word, first_set_word, lanes, last_set_word, load, prefetch_distance,
-  store, union_of, vector_of,
+  Vector, append, load_first, store_masked, each_vector, find_set_word, first_set_word, lanes,
+  last_set_word, load, prefetch_distance, store, union_of, vector_of,
 }
 import ./strips/words {
   bit_at, blend, first_column, last_column, mask_from, mask_through, repeated, straddle, with_bit,

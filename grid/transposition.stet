@@ -2,52 +2,80 @@
 
 part of bitgrid
 
-// Blocks are taken in square tiles of this many bits a side, which is a cache line. Taking them row
-// by row would fetch each line of a large result eight times.
-const tile_bits = 512
+// 64 rows of a strip.
+type Block = [Vector; word_bits / lanes]
 
 // Returns a grid whose rows are this one's columns, so that the bit at (x, y) goes to (y, x).
 pub simd fn Grid.transposed(self) -> Grid {
-  var turned = Grid.new(@height, @width)
-  if @has_no_bits() { return turned }
-  for tile_top in 0..@height by tile_bits {
-    for tile_left in 0..@width by tile_bits {
-      for top in tile_top..min(tile_top + tile_bits, @height) by word_bits {
-        for left in tile_left..min(tile_left + tile_bits, @width) by word_bits {
-          @transpose_block_into(edit turned, left, top)
+  Grid.by_strips(@height, @width, (band, edit words) => {
+    for strip in 0..@strips {
+      var block = @block(strip, band * word_bits)
+      transpose_block(edit block)
+      columns = @width - strip * word_bits
+      if columns >= word_bits {
+        var rows = [u64(0); word_bits]
+        for i in 0..block.size { store(edit rows, i * lanes, block[i]) }
+        append(edit words, rows)
+      } else {
+        for i in 0..block.size {
+          if i * lanes < columns { append(edit words, block[i]) }
         }
       }
     }
+  })
+}
+
+// The rows past the grid's last are clear, and become the result's padding.
+inline fn Grid.block(self, strip: Size, top: Size) -> Block {
+  rows = min(@height - top, word_bits)
+  words = @words_from(strip, top, rows)
+
+  // Blocks are read a strip apart, which is too far for the processor to foresee.
+  for y in 0..word_bits by lanes { words.prefetch(4 * @height + y) }
+
+  var block: Block = [[0; lanes]; word_bits / lanes]
+  if rows == word_bits {
+    for i in 0..block.size { block[i] = load(words, i * lanes) }
+  } else {
+    for i in 0..block.size {
+      if i * lanes < rows { block[i] = load_first(words, i * lanes, rows - i * lanes) }
+    }
   }
 
-  turned
+  block
 }
 
-inline fn Grid.transpose_block_into(self, edit turned: Grid, left: Size, top: Size) {
-  // The rows past the grid's last stay clear, and become the result's padding.
-  var block = [u64(0); word_bits]
-  for i in 0..min(word_bits, @height - top) { block[i] = @strip(left / word_bits)[top + i] }
-  transpose_block(edit block)
-  for i in 0..min(word_bits, @width - left) { turned.strip(top / word_bits)[left + i] = block[i] }
-}
-
-inline fn transpose_block(edit block: [u64; word_bits]) {
-  swap_corners<32>(edit block, 0x0000_0000_ffff_ffff)
-  swap_corners<16>(edit block, 0x0000_ffff_0000_ffff)
-  swap_corners<8>(edit block, 0x00ff_00ff_00ff_00ff)
-  swap_corners<4>(edit block, 0x0f0f_0f0f_0f0f_0f0f)
-  swap_corners<2>(edit block, 0x3333_3333_3333_3333)
-  swap_corners<1>(edit block, 0x5555_5555_5555_5555)
+inline fn transpose_block(edit block: Block) {
+  swap_between_vectors<32>(edit block, 0x0000_0000_ffff_ffff)
+  swap_between_vectors<16>(edit block, 0x0000_ffff_0000_ffff)
+  swap_between_vectors<8>(edit block, 0x00ff_00ff_00ff_00ff)
+  swap_between_lanes<4>(edit block, 0x0f0f_0f0f_0f0f_0f0f)
+  swap_between_lanes<2>(edit block, 0x3333_3333_3333_3333)
+  swap_between_lanes<1>(edit block, 0x5555_5555_5555_5555)
 }
 
 // Cuts the block into squares of 2n bits a side, and swaps the top right and bottom left quarters
 // of each. `left_halves` has the columns of the squares' left halves.
-inline fn swap_corners<n>(edit block: [u64; word_bits], left_halves: u64) {
-  for top in 0..word_bits by 2 * n {
-    for i in top..top + n {
-      difference = ((block[i] >> n) ^ block[i + n]) & left_halves
-      block[i] ^= difference <<% n
-      block[i + n] ^= difference
+inline fn swap_between_vectors<n>(edit block: Block, left_halves: u64) {
+  for i in 0..block.size {
+    if (i * lanes) & n == 0 {
+      below = i | (n / lanes)
+      (upper, lower) = (block[i], block[below])
+      block[i] = vector_of(lane => blend(lower[lane] <<% n, upper[lane], left_halves))
+      block[below] = vector_of(lane => blend(lower[lane], upper[lane] >> n, left_halves))
     }
+  }
+}
+
+// The same, for squares whose rows are all in one vector.
+inline fn swap_between_lanes<n>(edit block: Block, left_halves: u64) {
+  kept = vector_of(lane => if lane & n == 0 { left_halves } else { ~left_halves })
+  for i in 0..block.size {
+    rows = block[i]
+    partners = vector_of(lane => rows[lane ^ n])
+    block[i] = vector_of(lane => {
+      moved = partners[lane].rotate_left(if lane & n == 0 { n } else { word_bits - n })
+      blend(moved, rows[lane], kept[lane])
+    })
   }
 }

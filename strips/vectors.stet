@@ -1,5 +1,7 @@
 // Words that are handled together, which are usually the same columns of eight rows.
 
+import ./words { blend }
+
 pub const lanes = 8
 
 pub type Vector = [u64; lanes]
@@ -36,6 +38,18 @@ pub inline fn first_lanes(count: Int, word: u64) -> Vector {
   vector_of(lane => if lane < count { word } else { 0 })
 }
 
+// Like `load`, but only the first `count` lanes are kept.
+pub inline fn load_first(words: [u64], at: Int, count: Int) -> Vector {
+  vector = load(words, at)
+  vector_of(lane => if lane < count { vector[lane] } else { 0 })
+}
+
+// Like `store`, but only the bits that are set in `masks` are written.
+pub inline fn store_masked(edit words: [u64], at: Int, vector: Vector, masks: Vector) {
+  before = load(words, at)
+  store(edit words, at, vector_of(lane => blend(before[lane], vector[lane], masks[lane])))
+}
+
 pub inline fn union_of(a: Vector, b: Vector) -> Vector { vector_of(lane => a[lane] | b[lane]) }
 
 // Returns the index of the first of `size` words that isn't clear. `words_from` returns the vector
@@ -58,8 +72,7 @@ pub inline fn first_set_word(words: [u64], size: Size) -> Int? {
 
 pub inline fn last_set_word(words: [u64], size: Size) -> Int? {
   for i in reverse 0..size.ceil_div(lanes) {
-    (vector, masks) = (load(words, i * lanes), first_lanes(size - i * lanes, u64.max_value()))
-    found = set_lanes(vector_of(lane => vector[lane] & masks[lane]))
+    found = set_lanes(load_first(words, i * lanes, size - i * lanes))
     if found != 0 { return i * lanes + found.bit_width() - 1 }
   }
 
