@@ -25,36 +25,75 @@ pub fn Grid.from_bytes(
   if bytes.size != expected { fail WrongSize { expected, found: bytes.size } }
 
   var grid = Grid.new(width, height)
-  if bytes.is_empty() { return grid }
-  for y in 0..height {
-    line = bytes.chunk(y, row_size)
-    for strip in 0..grid.strips {
-      word = order.convert(line[8 * strip..].load_le64_padded())
-      grid.strip(strip)[y] = word & grid.strip_mask(strip)
-    }
-  }
-
+  if not bytes.is_empty() { grid.read_rows(bytes, row_size, order) }
   grid
 }
 
-// The spare bits at the end of each row are clear.
-pub fn Grid.to_bytes(self, order: BitOrder = :high_first) -> List<u8> {
-  row_size = @width.ceil_div(8)
-  var bytes = List.filled(row_size * @height, u8(0))
-  if bytes.is_empty() { return bytes }
-  for y in 0..@height {
-    for i, edit byte in bytes.chunk(y, row_size) {
-      byte = u8.wrap(order.convert(@strip(i / 8)[y]) >> (i % 8 * 8))
-    }
-  }
+simd fn Grid.read_rows(edit self, bytes: [u8], row_size: Size, order: BitOrder) {
+  // A vector that would run past the last byte is read from this copy of the end.
+  tail_start = max(bytes.size - vector_bytes, 0)
+  var tail = [u8(0); 2 * vector_bytes]
+  tail[..bytes.size - tail_start].copy_from(bytes[tail_start..])
 
+  each_tile(@strips, @height, (first, top) => {
+    var tile = [[u64(0); lanes]; lanes]
+    for i in 0..lanes {
+      at = min(top + i, @height - 1) * row_size + 8 * first
+      row = if at < tail_start { bytes[at..] } else { tail[at - tail_start..] }
+      tile[i] = order.convert(load_bytes(row))
+    }
+
+    transpose_words(edit tile)
+    for i in 0..lanes {
+      if first + i < @strips {
+        masks = first_lanes(@height - top, @strip_mask(first + i))
+        store_masked(edit @words, (first + i) * @height + top, tile[i], masks)
+      }
+    }
+  })
+}
+
+// The spare bits at the end of each row are clear.
+pub simd fn Grid.to_bytes(self, order: BitOrder = :high_first) -> List<u8> {
+  if @has_no_bits() { return [] }
+  row_size = @width.ceil_div(8)
+  var bytes = List.filled(row_size * @height + vector_bytes, u8(0))
+
+  // A row's last vector runs on into the rows below, which are written after it.
+  each_tile(@strips, @height, (first, top) => {
+    var tile = [[u64(0); lanes]; lanes]
+    for i in 0..lanes {
+      tile[i] = order.convert(load(@words, min(first + i, @strips - 1) * @height + top))
+    }
+
+    transpose_words(edit tile)
+    for i in 0..lanes {
+      if top + i < @height {
+        store_bytes(edit bytes[(top + i) * row_size + 8 * first..], tile[i])
+      }
+    }
+  })
+
+  bytes.truncate(row_size * @height)
   bytes
 }
 
-// Turns a word into eight little-endian bytes in this order, or back again.
-fn BitOrder.convert(self, word: u64) -> u64 {
-  match self {
-    :high_first => word.reverse_bits().swap_bytes()
-    :low_first => word
+// Calls `visit` with the first strip and the top row of each tile of eight strips by eight rows.
+// It takes the grid in bands, which stay in the cache, and each band from right to left.
+inline fn each_tile(strips: Size, height: Size, visit: fn(Size, Size)) {
+  band_rows = 64
+  for band in 0..height by band_rows {
+    for column in reverse 0..strips.ceil_div(lanes) {
+      for top in band..min(band + band_rows, height) by lanes { visit(column * lanes, top) }
+    }
   }
+}
+
+// Turns each word into eight little-endian bytes in this order, or back again.
+inline fn BitOrder.convert(self, words: Vector) -> Vector {
+  if self is :low_first { return words }
+  var bytes = [u8(0); vector_bytes]
+  store_bytes(edit bytes, words)
+  for i in 0..vector_bytes { bytes[i] = bytes[i].reverse_bits() }
+  load_bytes(bytes)
 }

@@ -3,6 +3,7 @@
 import ./words { blend }
 
 pub const lanes = 8
+pub const vector_bytes = 8 * lanes
 
 pub type Vector = [u64; lanes]
 
@@ -48,6 +49,37 @@ pub inline fn load_first(words: [u64], at: Int, count: Int) -> Vector {
 pub inline fn store_masked(edit words: [u64], at: Int, vector: Vector, masks: Vector) {
   before = load(words, at)
   store(edit words, at, vector_of(lane => blend(before[lane], vector[lane], masks[lane])))
+}
+
+pub inline fn load_bytes(bytes: [u8]) -> Vector {
+  require bytes.size >= vector_bytes
+
+  vector_of(lane => bytes.load_le64(8 * lane))
+}
+
+pub inline fn store_bytes(edit bytes: [u8], vector: Vector) {
+  require bytes.size >= vector_bytes
+
+  for lane in 0..lanes { bytes.store_le64(8 * lane, vector[lane]) }
+}
+
+// Swaps lane j of vector i with lane i of vector j.
+pub inline fn transpose_words(edit tile: [Vector; lanes]) {
+  swap_corners<1>(edit tile)
+  swap_corners<2>(edit tile)
+  swap_corners<4>(edit tile)
+}
+
+// Cuts the tile into squares of 2n words a side, and swaps their top right and bottom left
+// quarters.
+inline fn swap_corners<n>(edit tile: [Vector; lanes]) {
+  for i in 0..lanes {
+    if i & n == 0 {
+      (upper, lower) = (tile[i], tile[i | n])
+      tile[i] = vector_of(lane => if lane & n == 0 { upper[lane] } else { lower[lane ^ n] })
+      tile[i | n] = vector_of(lane => if lane & n == 0 { upper[lane ^ n] } else { lower[lane] })
+    }
+  }
 }
 
 pub inline fn union_of(a: Vector, b: Vector) -> Vector { vector_of(lane => a[lane] | b[lane]) }
