@@ -15,6 +15,7 @@ part grid/rectangles
 part grid/transposition
 
 import hint
+import masks { bitmask_x64 }
 import cpu/simd512
 import ./geometry { Interval, Transfer, clip, clip_transfer }
 import ./operations { WordOp }
@@ -65,12 +66,28 @@ pub fn Grid.new(width: Size, height: Size) -> Grid {
   Grid { width, height, strips, words: List.filled(word_count(strips, height), u64(0)) }
 }
 
-// Returns a grid whose bit at (x, y) is `is_set(x, y)`.
-pub fn Grid.filled_by(width: Size, height: Size, is_set: fn(Int, Int) -> Bool) -> Grid {
+// Returns a grid whose bit at (x, y) is `is_set(x, y)`, which is called in reading order.
+pub simd fn Grid.filled_by(width: Size, height: Size, is_set: fn(Int, Int) -> Bool) -> Grid {
   var grid = Grid.new(width, height)
   if width == 0 { return grid }
+
+  // A byte for each column would take more memory than such a grid does.
+  if height < 8 {
+    for y in 0..height {
+      for x in 0..width { grid.set(x, y, is_set(x, y)) }
+    }
+
+    return grid
+  }
+
+  // Packing a row's answers after they're all in lets a simple rule be vectorized.
+  var answers = List.filled(grid.strips * word_bits, u8(0))
   for y in 0..height {
-    for x in 0..width { grid.set(x, y, is_set(x, y)) }
+    for x in 0..width { answers[x] = u8(is_set(x, y)) }
+    for strip in 0..grid.strips {
+      bits = answers.chunk(strip, word_bits)
+      grid.strip(strip)[y] = bitmask_x64(bit => bits[bit] != 0)
+    }
   }
 
   grid

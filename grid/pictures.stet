@@ -19,29 +19,66 @@ pub fn Grid.parse(picture: Str) -> Grid fails BadPicture {
   lines = picture.lines()
   width = lines.first()?.size else 0
 
-  // Every line is checked first, so that a short text can't ask for a huge grid.
+  // Only the lines before an uneven one get rows, so a short text can't ask for a huge grid.
+  height = lines.find_where(line => line.size != width) else lines.size
+  var grid = Grid.new(width, height)
   for y, line in lines {
-    if line.bytes.find_where(byte => byte != '#' and byte != '.') is some(x) {
-      fail :unknown_character(y + 1, x + 1)
-    }
-
-    if line.size != width { fail :uneven_line(y + 1) }
+    if y < height and grid.read_line(y, line) { continue }
+    x = line.bytes.find_where(byte => byte != '#' and byte != '.') else fail :uneven_line(y + 1)
+    fail :unknown_character(y + 1, x + 1)
   }
 
-  Grid.filled_by(width, lines.size, (x, y) => lines[y][x] == '#')
+  grid
+}
+
+// Returns false if the line has an unknown character.
+simd fn Grid.read_line(edit self, y: Size, line: [u8]) -> Bool {
+  require y < @height, line.size == @width
+
+  simd512.enable()
+  for strip in 0..@width / word_bits {
+    @strip(strip)[y] = word_of(line.chunk(strip, word_bits)) else return false
+  }
+
+  rest = line.last_items(@width % word_bits)
+  if rest.is_empty() { return true }
+  var padded = [u8('.'); word_bits]
+  padded[..rest.size].copy_from(rest)
+  @strip(@strips - 1)[y] = word_of(padded) else return false
+  true
+}
+
+inline fn word_of(characters: [u8]) -> u64? {
+  require characters.size == word_bits
+
+  set = bitmask_x64(x => characters[x] == '#')
+  clear = bitmask_x64(x => characters[x] == '.')
+  if set == ~clear { set } else { none }
 }
 
 Grid is Shown {
   // There's no newline after the last row.
-  fn text(self) -> Text {
-    var picture = ""
-    for y in 0..@height {
-      if y > 0 { picture.push('\n') }
-      for x in 0..@width {
-        picture.push(if @is_set(x, y) { '#' } else { '.' })
+  fn text(self) -> Text { Text.of(@picture()) }
+}
+
+simd fn Grid.picture(self) -> List<Ascii> {
+  var picture = List<Ascii>()
+  picture.reserve_exact((@width + 1) * @height + word_bits)
+  for y in 0..@height {
+    if y > 0 { picture.push('\n') }
+    end = picture.size + @width
+    for strip in 0..@strips {
+      word = @strip(strip)[y]
+      var characters: [Ascii; word_bits] = ['.'; word_bits]
+      for x in 0..word_bits {
+        characters[x] = if bit_at(word, x) { '#' } else { '.' }
       }
+
+      picture.extend(characters)
     }
 
-    picture
+    picture.truncate(end)
   }
+
+  picture
 }
