@@ -51,7 +51,7 @@ simd fn Layers.first_contact(self) -> Point? {
 
 // A sprite usually has one strip or two, which are searched in a single loop.
 inline fn Layers.search(self, any_will_do: Bool) -> Point? {
-  if @width() > 2 * word_bits { return @search_by_strip(any_will_do) }
+  if @width() > 2 * word_bits { return @search_by_bands(any_will_do) }
   left = @overlap(0)
   if @width() <= word_bits {
     y = try find_set_word(@height(), row => left.contacts_from(row))
@@ -67,19 +67,31 @@ inline fn Layers.search(self, any_will_do: Bool) -> Point? {
   Point { x: in_left.trailing_zeros() + Int(in_left == 0) * in_right.trailing_zeros(), y }
 }
 
-simd fn Layers.search_by_strip(self, any_will_do: Bool) -> Point? {
-  require @height() > 0
-
+// Each band is taller than all those above it, so a contact near the top is found early.
+simd fn Layers.search_by_bands(self, any_will_do: Bool) -> Point? {
   hint.no_inline()
-  var first: Point? = none, rows = @height()
+  var top = 0
+  while top < @height() {
+    end = min(4 * top + lanes, @height())
+    if @search_band(Interval { start: top, end }, any_will_do) is some(found) { return found }
+    top = end
+  }
+
+  none
+}
+
+inline fn Layers.search_band(self, band: Interval, any_will_do: Bool) -> Point? {
+  require band.end <= @height()
+
+  var first: Point? = none, rows = band.size()
   for x in 0..@width() by word_bits {
     overlap = @overlap(x)
-    y = find_set_word(rows, row => overlap.contacts_from(row)) else continue
-    first = Point { x: x + overlap.contacts(y).trailing_zeros(), y }
 
     // A contact that's further right only comes first if it's higher.
-    if any_will_do or y == 0 { break }
-    rows = y
+    rows = find_set_word(rows, row => overlap.contacts_from(band.start + row)) else continue
+    y = band.start + rows
+    first = Point { x: x + overlap.contacts(y).trailing_zeros(), y }
+    if any_will_do or rows == 0 { break }
   }
 
   first

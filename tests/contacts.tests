@@ -40,11 +40,12 @@ test "a lone bit is found in any column, and only under the other grid" {
 }
 
 test "of two bits in any rows, the higher is found, or the left one if they're level" {
-  block = Grid.filled_by(150, 70, (_, _) => true)
+  width = each(60, 120, 150)
+  block = Grid.filled_by(width, 70, (_, _) => true)
   at = each(Point { x: 3, y: 2 }, Point { x: -3, y: -2 })
   for left_y in 0..75 {
     for right_y in 0..75 {
-      points = [Point { x: 10, y: left_y }, Point { x: 140, y: right_y }]
+      points = [Point { x: 10, y: left_y }, Point { x: width - 10, y: right_y }]
       var grid = Grid.new(160, 75)
       for point in points { grid.set(point.x, point.y) }
       covered = points.filter(point => at.y <= point.y < at.y + 70)
