@@ -101,8 +101,7 @@ inline fn Grid.update(edit self, area: Rect, change: fn(u64) -> u64) {
     edit words = @words_from(group.first, rows.start, size)
     each_vector(size, group.mask, (at, masks) => {
       before = load(words, at)
-      after = vector_of(lane => blend(before[lane], change(before[lane]), masks[lane]))
-      store(edit words, at, after)
+      store_masked(edit words, at, vector_of(lane => change(before[lane])), masks)
     })
   }
 }

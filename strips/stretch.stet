@@ -1,11 +1,12 @@
 import ../operations { Op, WordOp }
 import ./vectors {
-  Vector, each_vector, each_vector_backward, first_lanes, lanes, load, store, vector_of,
+  Vector, each_vector, each_vector_backward, first_lanes, lanes, load, prefetch_distance,
+  store_masked, vector_of,
 }
-import ./words { Bit, blend, straddle }
+import ./words { Bit, straddle }
 
-// The part of a copy that writes `size` words in a row, from index `to` on. Their bits come from as
-// many words at `left` and at `right`, and only those in `mask` are written.
+// The part of a copy that writes `size` consecutive words, from index `to` on. Their bits come from
+// as many words at `left` and at `right`, and only those in `mask` are written.
 pub data Stretch { left: Size, right: Size, shift: Bit, to: Size, size: Size, mask: u64 }
 
 pub inline fn Stretch.combine(self, source: [u64], edit words: [u64], op: WordOp) {
@@ -13,7 +14,7 @@ pub inline fn Stretch.combine(self, source: [u64], edit words: [u64], op: WordOp
   require @to + @size + lanes - 1 <= words.size
 
   each_vector(@size, @mask, (at, masks) => {
-    store(edit words, @to + at, @combined(source, words, at, masks, op))
+    combine_vector(edit words, @to + at, @bits(source, at), masks, op)
   })
 }
 
@@ -23,30 +24,25 @@ pub inline fn Stretch.combine_within(self, edit words: [u64], op: WordOp, is_bac
 
   if is_backward {
     each_vector_backward(@size, @mask, (at, masks) => {
-      store(edit words, @to + at, @combined(words, words, at, masks, op))
+      @prefetch(words, at - prefetch_distance)
+      combine_vector(edit words, @to + at, @bits(words, at), masks, op)
     })
   } else {
     each_vector(@size, @mask, (at, masks) => {
-      store(edit words, @to + at, @combined(words, words, at, masks, op))
+      @prefetch(words, at + prefetch_distance)
+      combine_vector(edit words, @to + at, @bits(words, at), masks, op)
     })
   }
 }
 
-inline fn Stretch.combined(
-  self,
-  source: [u64],
-  words: [u64],
-  at: Int,
-  masks: Vector,
-  op: WordOp,
-) -> Vector {
-  left = load(source, @left + at)
-  right = load(source, @right + at)
-  before = load(words, @to + at)
-  vector_of(lane => {
-    after = op.apply(straddle(left[lane], right[lane], @shift), before[lane])
-    blend(before[lane], after, masks[lane])
-  })
+inline fn Stretch.prefetch(self, source: [u64], at: Int) {
+  source.prefetch(@left + at)
+  source.prefetch(@right + at)
+}
+
+inline fn Stretch.bits(self, source: [u64], at: Int) -> Vector {
+  (left, right) = (load(source, @left + at), load(source, @right + at))
+  vector_of(lane => straddle(left[lane], right[lane], @shift))
 }
 
 // Combines the first `size` words of `bits` into those from `at` on, where the mask is set.
@@ -63,13 +59,11 @@ pub inline fn combine_vectors<n>(
   word_op = WordOp.of(op)
   for i in 0..n {
     masks = if i < n - 1 { [mask; lanes] } else { first_lanes(size - i * lanes, mask) }
-    before = load(words, at + i * lanes)
-    store(
-      edit words,
-      at + i * lanes,
-      vector_of(
-        lane => blend(before[lane], word_op.apply(bits[i][lane], before[lane]), masks[lane])
-      ),
-    )
+    combine_vector(edit words, at + i * lanes, bits[i], masks, word_op)
   }
+}
+
+inline fn combine_vector(edit words: [u64], at: Int, bits: Vector, masks: Vector, op: WordOp) {
+  before = load(words, at)
+  store_masked(edit words, at, vector_of(lane => op.apply(bits[lane], before[lane])), masks)
 }
