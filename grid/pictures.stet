@@ -62,23 +62,22 @@ Grid is Shown {
 }
 
 simd fn Grid.picture(self) -> List<Ascii> {
-  var picture = List<Ascii>()
-  picture.reserve_exact((@width + 1) * @height + word_bits)
+  line_size = @width + 1
+  var picture = List<Ascii>.filled(line_size * @height + word_bits, 0)
   for y in 0..@height {
-    if y > 0 { picture.push('\n') }
-    end = picture.size + @width
+    // The last strip's padding runs on into the next line, which is written over it.
+    edit line = picture[y * line_size..]
     for strip in 0..@strips {
       word = @strip(strip)[y]
-      var characters: [Ascii; word_bits] = ['.'; word_bits]
+      edit characters = line.chunk(strip, word_bits)
       for x in 0..word_bits {
         characters[x] = if bit_at(word, x) { '#' } else { '.' }
       }
-
-      picture.extend(characters)
     }
 
-    picture.truncate(end)
+    line[@width] = '\n'
   }
 
+  picture.truncate(max(line_size * @height - 1, 0))
   picture
 }
