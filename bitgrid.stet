@@ -25,9 +25,9 @@ import ./strips/smears { Line, Neighborhood, Smears, Strip, max_reach }
 import ./strips/span { Span }
 import ./strips/stretch { Stretch, combine_vectors }
 import ./strips/vectors {
-  Vector, append, load_bytes, store_bytes, transpose_words, first_lanes, load_first, store_masked,
-  each_vector, find_set_word, first_set_word, lanes, last_set_word, load, prefetch_distance, store,
-  union_of, vector_bytes, vector_of,
+  Vector, append, each_vector, find_set_word, first_lanes, first_set_word, lanes, last_set_word,
+  load, load_bytes, load_first, prefetch_distance, store, store_bytes, store_masked,
+  transpose_words, union_of, vector_bytes, vector_of,
 }
 import ./strips/words {
   bit_at, blend, first_column, last_column, mask_from, mask_through, repeated, straddle, with_bit,

@@ -5,7 +5,7 @@ part of bitgrid
 
 // Copies the rectangle `from` of another grid, so that its top left corner lands on `to`.
 pub inline fn Grid.copy_rect(edit self, source: Grid, from: Rect, to: Point, op: Op = :replace) {
-  tested claim @bounds() == (old self).bounds()
+  claim @bounds() == (old self).bounds()
   tested claim every x: Int, y: Int {
     is_copied_to(x, y, source, from, to) or @is_set(x, y) == (old self).is_set(x, y)
   }
@@ -66,7 +66,7 @@ pub fn Grid.draw(edit self, source: Grid, at: Point, op: Op = :union) {
 // Like `copy_rect`, with this grid as the source. The two rectangles may overlap, and the result is
 // what copying from a snapshot would give.
 pub simd fn Grid.copy_within(edit self, from: Rect, to: Point, op: Op = :replace) {
-  tested claim @bounds() == (old self).bounds()
+  claim @bounds() == (old self).bounds()
   tested claim every x: Int, y: Int {
     is_copied_to(x, y, old self, from, to) or @is_set(x, y) == (old self).is_set(x, y)
   }

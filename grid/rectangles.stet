@@ -34,6 +34,7 @@ inline fn Grid.count_strips<n>(self, span: Span, rows: Interval) -> Int {
 
   // Starting at a multiple of eight rows keeps the loads aligned, if the grid's height is one too.
   for block in rows.start / lanes..(rows.end + lanes - 1) / lanes {
+    // This spares the sums their overflow guards.
     invariant every lane in 0..lanes { 0 <= totals[lane] <= n * word_bits * block }
 
     var counts = [0; lanes]
