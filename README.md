@@ -33,8 +33,8 @@ x counts from the left and y from the top, both from 0. Rectangles and offsets m
 
 | Call | What it does |
 |-|-|
-| `Grid.new(width, height)`, `Grid.filled_by(width, height, (x, y) => …)` | Make a grid. |
-| `Grid.parse(picture)`, `"{grid}"` | Read and write lines of `#` and `.`. |
+| `Grid.new(width, height)`, `Grid.filled_by(width, height, (x, y) => …)` | Make a grid. The rule is asked once for each bit, in reading order. |
+| `Grid.parse(picture)`, `text()`, `"{grid}"` | Read and write lines of `#` and `.`. `text()` takes half the memory, since interpolating copies the picture. |
 | `Grid.from_bytes(width, height, bytes, order)`, `to_bytes(order)` | Read and write rows of whole bytes. The order is `:high_first` unless you say `:low_first`. |
 | `width`, `height`, `bounds()`, `contains(x, y)` | Give its size. |
 | `is_set(x, y)`, `set(x, y, value = true)` | Read and write one bit. No bit outside the grid is set, and writing one panics. |
@@ -65,24 +65,36 @@ An `Op` says what a source bit s does to a destination bit d. All sixteen are th
 | `:set` | true | `:clear` | false |
 
 ## Speed
-These are from bench/main.stet, on one core of an AMD EPYC server. Build it with `stet build bench/main.stet -o tmp/bench`.
+The words are stored in strips 64 columns wide, so that a vector holds eight rows of even a narrow sprite or glyph. These times are from one core of an Intel Xeon server.
 
-| Bits a side | 32 | 1,024 | 16,384 |
+bench/jobs has three callers' jobs. Build it with `stet build bench/jobs/main.stet -o tmp/jobs`, and run `tmp/jobs game 5`. Its times include the caller's own work.
+
+| Job | With AVX-512 | With AVX2 | Peak memory |
 |-|-:|-:|-:|
-| `draw`, unaligned | 60 ns | 9 µs | 2 ms |
-| `touches`, with no contact | 50 ns | 6 µs | 2 ms |
-| `count_in` | 20 ns | 3 µs | 1 ms |
-| `transposed` | 60 ns | 15 µs | 30 ms |
-| `grown` by a 3 by 3 square | 500 ns | 60 µs | 10 ms |
+| `game`: a frame of 8,000 overlap tests | 390 µs | 440 µs | 2.8 MB |
+| `display`: a frame of 2,400 glyphs, turned and written out | 40 µs | 60 µs | 0.5 MB |
+| `map`: an update of 4,000 by 4,000 bits | 1.7 ms | 4.1 ms | 35 MB, or 18 if it calls `text()` |
 
-A large power of two is the worst side for `transposed`, because its rows compete for the cache. A side of 16,000 takes 9 ms.
+bench/main.stet times single calls, here with AVX-512.
+
+| Grid | 32 by 32 | 1,024 by 1,024 | 16,384 by 16,384 | 100,000 by 3 |
+|-|-:|-:|-:|-:|
+| `draw`, unaligned | 21 ns | 4 µs | 4.5 ms | 12 µs |
+| `touches`, with no contact | 13 ns | 4 µs | 2 ms | 5 µs |
+| `count_in` | 9 ns | 3 µs | 2 ms | 1 µs |
+| `transposed` | 30 ns | 5 µs | 7 ms | 30 µs |
+| `grown` by a 3 by 3 square | 130 ns | 6 µs | 8 ms | 30 µs |
+
+A long rectangle of only a few rows is the worst shape, since it leaves most of each vector unused. If you can choose, make such a grid tall. Squares, diamonds and discs up to radius 32 are applied in one pass over the grid, and most other patterns take a few times as long.
 
 ## What's proved
 These hold for every call that returns.
-- `copy_rect` and `copy_within` never change a grid's size, or a bit outside the clipped destination. What they write inside it is only tested.
+- `copy_rect` and `copy_within` never change a grid's size. Which bits they write, and what they write there, is only tested.
 - A new grid is clear, and `set` gives one bit its value and leaves the others alone.
 - `Op.of` returns an operation that follows any rule that it's given, and each operation does to every bit of a word what it does to a single bit.
 - The helpers that clip a rectangle or a copy keep exactly the positions that are in range, and never overflow, however far away it is.
 
 ## What's only tested
-The rest is compared with plain versions that go one bit at a time, on random grids and at the edges of words: the bits that a copy writes, that an overlapping copy matches one from a snapshot, that padding never affects counts or equality, and every count, fill, shift, flip, transposition, crop, contact, pattern and conversion. test/large.stet spot-checks a grid of a billion bits. Indexes that aren't proved to be in range are checked at run time.
+That a copy never alters a bit outside its clipped destination is a `tested claim` on `copy_rect` and on `copy_within`.
+
+The rest is compared with plain versions that go one bit at a time, on random grids and at the edges of words and vectors: the bits that a copy writes, that an overlapping copy matches one from a snapshot, that padding never affects counts or equality, and every count, fill, shift, flip, transposition, crop, contact, pattern and conversion. test/large.stet spot-checks a grid of a billion bits. Indexes that aren't proved to be in range are checked at run time.
