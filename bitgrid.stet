@@ -14,9 +14,7 @@ part grid/pictures
 part grid/rectangles
 part grid/transposition
 
-import hint
 import masks { bitmask_x64 }
-import cpu/simd512
 import ./geometry { Interval, Transfer, clip, clip_transfer }
 import ./operations { WordOp }
 import ./strips/alignment { Alignment }
@@ -47,7 +45,7 @@ const spare_words = lanes - 1
 // need the same shift and mask, so even a narrow shape can be handled many rows at a time.
 //
 // The bits after a row's last column are its padding, and everything that writes to `words` leaves
-// them clear. That's what lets `==` and counts take whole words.
+// them clear. That's what lets `==` and searches take whole words.
 pub type Grid {
   pub readonly width: Size,
   pub readonly height: Size,

@@ -1,6 +1,5 @@
 // The sixteen Boolean operations on a source bit and a destination bit.
 
-import arrays
 import ./strips/words { bit_at, repeated }
 
 // `Op.of` relies on this order, in which a case's position is its truth table.
@@ -62,7 +61,13 @@ pub type WordOp { constant: u64, source: u64, destination: u64, both: u64 }
 
 pub inline fn WordOp.of(op: Op) -> WordOp { word_ops[Int(op)] }
 
-const word_ops = arrays.map(Op.all, terms_of)
+const word_ops = all_word_ops()
+
+fn all_word_ops() -> [WordOp; 16] {
+  var all = [terms_of(:clear); 16]
+  for op in Op.all { all[Int(op)] = terms_of(op) }
+  all
+}
 
 fn terms_of(op: Op) -> WordOp {
   neither = repeated(op.apply(false, false))

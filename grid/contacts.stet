@@ -69,7 +69,6 @@ inline fn Layers.search(self, any_will_do: Bool) -> Point? {
 
 // Each band is taller than all those above it, so a contact near the top is found early.
 simd fn Layers.search_by_bands(self, any_will_do: Bool) -> Point? {
-  hint.no_inline()
   var top = 0
   while top < @height() {
     end = min(4 * top + lanes, @height())

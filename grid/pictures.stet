@@ -35,7 +35,6 @@ pub fn Grid.parse(picture: Str) -> Grid fails BadPicture {
 simd fn Grid.read_line(edit self, y: Size, line: [u8]) -> Bool {
   require y < @height, line.size == @width
 
-  simd512.enable()
   for strip in 0..@width / word_bits {
     @strip(strip)[y] = word_of(line.chunk(strip, word_bits)) else return false
   }

@@ -3,14 +3,7 @@
 part of bitgrid
 
 // Counts the set bits.
-pub fn Grid.count(self) -> Int { count_bits(@words) }
-
-simd fn count_bits(words: [u64]) -> Int {
-  simd512.enable()
-  var total = 0
-  for word in words { total += word.count_ones() }
-  total
-}
+pub fn Grid.count(self) -> Int { @count_in(@bounds()) }
 
 // Counts the set bits in a rectangle.
 pub simd fn Grid.count_in(self, area: Rect) -> Int {
@@ -57,7 +50,6 @@ inline fn Grid.count_strips<n>(self, span: Span, rows: Interval) -> Int {
 }
 
 simd fn Grid.count_groups(self, span: Span, rows: Interval) -> Int {
-  hint.no_inline()
   var totals = [0; lanes]
   count = span.group_count(rows.size() == @height)
   for i in 0..count {
