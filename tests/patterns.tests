@@ -102,3 +102,90 @@ test "no seam shows when a centered pattern takes several bands" {
   shape = centered_shape([1, -1, -1, 0, -1, -1, -1, -1, -1, 2])
   expect_plain_on_noise(edit rng, 66, each(64, 256, 257, 587), shape, each(0, 4, 9))
 }
+
+// 32 rows on each side is the most that the one-pass path takes.
+test "a centered pattern may go any distance above and below its origin" {
+  var rng = random.new(5)
+  above = each(0..=34)
+  for below in [above, 34 - above] {
+    reaches = List.filled_by(above + 1 + below, y => {
+      if y == 0 { 1 } else if y == above or y == above + below { 0 } else { -1 }
+    })
+
+    // The grid, or its second band, may be shorter than the pattern.
+    for height in [20, 270, 300] {
+      expect_plain_on_noise(edit rng, 5, height, centered_shape(reaches), above)
+    }
+  }
+}
+
+type Figure = square | diamond | disc
+
+fn Figure.pattern(self, radius: Size) -> Pattern {
+  match self {
+    :square => Pattern.square(radius)
+    :diamond => Pattern.diamond(radius)
+    :disc => Pattern.disc(radius)
+  }
+}
+
+fn Figure.covers(self, radius: Size, dx: Int, dy: Int) -> Bool {
+  match self {
+    :square => max(dx.abs(), dy.abs()) <= radius
+    :diamond => dx.abs() + dy.abs() <= radius
+    :disc => dx * dx + dy * dy <= radius * radius
+  }
+}
+
+// Stamps the figure around each bit that is `value`, which grows the set bits or shrinks them. If
+// there are few of those, that's quick enough for a figure of thousands of bits.
+fn Figure.stamped(self, radius: Size, grid: Grid, value: Bool) -> Grid {
+  var stamped = copy grid
+  for y in 0..grid.height {
+    for x in 0..grid.width {
+      if grid.is_set(x, y) != value { continue }
+      for row in max(y - radius, 0)..min(y + radius + 1, grid.height) {
+        for column in max(x - radius, 0)..min(x + radius + 1, grid.width) {
+          if @covers(radius, column - x, row - y) { stamped.set(column, row, value) }
+        }
+      }
+    }
+  }
+
+  stamped
+}
+
+// Gives `value` to the bits that a figure reaches from beyond the grid's edge.
+fn with_border(grid: Grid, radius: Size, value: Bool) -> Grid {
+  Grid.filled_by(grid.width, grid.height, (x, y) => {
+    is_inner = radius <= x < grid.width - radius and radius <= y < grid.height - radius
+    if is_inner { grid.is_set(x, y) } else { value }
+  })
+}
+
+fn expect_stamped_results(dots: Grid, figure: Figure, radius: Size) {
+  pattern = figure.pattern(radius)
+  grown = figure.stamped(radius, dots, true)
+  expect dots.grown(pattern) == grown
+  expect dots.grown(pattern, outside: true) == with_border(grown, radius, true)
+
+  holes = Grid.filled_by(dots.width, dots.height, (x, y) => not dots.is_set(x, y))
+  shrunk = figure.stamped(radius, holes, false)
+  expect holes.shrunk(pattern, outside: true) == shrunk
+  expect holes.shrunk(pattern) == with_border(shrunk, radius, false)
+}
+
+test "a square, a diamond or a disc of any radius is stamped whole, across strips" {
+  (figure, radius) = (each(Figure.all), each(0..=34))
+  var dots = Grid.new(170, 2 * radius + 12)
+  for (x, y) in [(63, radius + 2), (128, radius + 9), (0, 0)] { dots.set(x, y) }
+  expect_stamped_results(dots, figure, radius)
+}
+
+test "no seam shows when a large square, diamond or disc takes several bands" {
+  var rng = random.new(6)
+  (figure, radius) = (each(Figure.all), each(8, 17, 32))
+  var dots = noise(edit rng, 140, 587, 0.2 / F64(radius * radius))
+  for (x, y) in [(35, 255), (104, 256), (104, 511), (35, 512)] { dots.set(x, y) }
+  expect_stamped_results(dots, figure, radius)
+}
