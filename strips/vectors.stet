@@ -15,6 +15,7 @@ pub inline fn vector_of(word: fn(Int) -> u64) -> Vector {
 
 pub inline fn load(words: [u64], at: Int) -> Vector {
   require 0 <= at <= words.size - lanes
+  claim every lane in 0..lanes { result[lane] == words[at + lane] }
 
   vector_of(lane => words[at + lane])
 }
@@ -36,6 +37,10 @@ pub inline fn append<n>(edit words: List<u64>, more: [u64; n]) {
 
 // Returns a vector that has `word` in its first `count` lanes, and is clear in the rest.
 pub inline fn first_lanes(count: Int, word: u64) -> Vector {
+  claim every lane in 0..lanes {
+    result[lane] == if lane < count { word } else { 0 }
+  }
+
   vector_of(lane => if lane < count { word } else { 0 })
 }
 
@@ -47,6 +52,15 @@ pub inline fn load_first(words: [u64], at: Int, count: Int) -> Vector {
 
 // Like `store`, but only the bits that are set in `masks` are written.
 pub inline fn store_masked(edit words: [u64], at: Int, vector: Vector, masks: Vector) {
+  claim every i in 0..words.size {
+    words[i]
+      == if at <= i < at + lanes and masks[i - at] != 0 {
+        blend((old words)[i], vector[i - at], masks[i - at])
+      } else {
+        (old words)[i]
+      }
+  }
+
   before = load(words, at)
   store(edit words, at, vector_of(lane => blend(before[lane], vector[lane], masks[lane])))
 }
