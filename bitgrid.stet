@@ -16,12 +16,13 @@ part grid/transposition
 
 import masks { bitmask_x64 }
 import ./geometry { Interval, Transfer, clip, clip_transfer }
-import ./operations { WordOp }
-import ./strips/alignment { Alignment }
+import ./operations
+import ./strips/layout { spare_words, stored_bit, strips_are_apart }
 import ./strips/overlap { Overlap }
+import ./strips/plan { Plan }
 import ./strips/smears { Line, Neighborhood, Smears, Strip, max_reach }
 import ./strips/span { Span }
-import ./strips/stretch { Stretch, combine_vectors }
+import ./strips/stretch { combine_vectors }
 import ./strips/vectors {
   Vector, append, each_vector, find_set_word, first_lanes, first_set_word, lanes, last_set_word,
   load, load_bytes, load_first, prefetch_distance, store, store_bytes, store_masked,
@@ -35,10 +36,6 @@ import ./strips/words {
 pub type Op = operations.Op
 pub type Point = geometry.Point
 pub type Rect = geometry.Rect
-
-// These follow a grid's last strip, so that a vector can start at any of its words. They stay
-// clear.
-const spare_words = lanes - 1
 
 // Each row is packed into `strips` words. The words that hold the same 64 columns of every row are
 // a strip, and `words` has one strip after another, each from top to bottom. All of a strip's words

@@ -11,6 +11,8 @@ pub data Interval { start: Size, end: Size } where start < end
 
 pub fn Interval.size(self) -> Size { @end - @start }
 
+pub spec fn Interval.has(self, at: Int) -> Bool { @start <= at < @end }
+
 // Returns the part of start..start + length that's in 0..limit.
 pub fn clip(start: Int, length: Size, limit: Size) -> Interval? {
   claim never panics
@@ -27,6 +29,9 @@ pub fn clip(start: Int, length: Size, limit: Size) -> Interval? {
 
 // Along one axis, where a copy reads from and what it writes.
 pub data Transfer { from: Size, to: Interval }
+
+// Returns the position that's copied to this one.
+pub spec fn Transfer.source_of(self, at: Int) -> Int { @from + at - @to.start }
 
 // Clips a copy of `length` positions to those that are in both the source and the destination.
 pub fn clip_transfer(

@@ -50,12 +50,12 @@ simd fn Grid.copy_small<n>(edit self, source: Grid, from: Rect, to: Point, op: O
 }
 
 simd fn Grid.copy_clipped(edit self, source: Grid, from: Rect, to: Point, op: Op) {
+  claim never panics
+  claim @is_copy_of(old self, source, from, to, op)
+
   columns = clip_transfer(from.x, to.x, from.width, source.width, @width) else return
   rows = clip_transfer(from.y, to.y, from.height, source.height, @height) else return
-  word_op = WordOp.of(op)
-  each_stretch(columns, rows, source.height, @height, stretch => {
-    stretch.combine(source.words, edit @words, word_op)
-  })
+  Plan.new(columns, rows, source.height, @height).combine(source.words, edit @words, op)
 }
 
 // Copies all of another grid, so that its top left corner lands on `at`.
@@ -67,43 +67,21 @@ pub fn Grid.draw(edit self, source: Grid, at: Point, op: Op = :union) {
 // what copying from a snapshot would give.
 pub simd fn Grid.copy_within(edit self, from: Rect, to: Point, op: Op = :replace) {
   claim @bounds() == (old self).bounds()
-  tested claim every x: Int, y: Int {
+  claim never panics
+  claim every x: Int, y: Int {
     is_copied_to(x, y, old self, from, to) or @is_set(x, y) == (old self).is_set(x, y)
+  }
+
+  claim every x: Int, y: Int {
+    if @contains(x, y) and is_copied_to(x, y, old self, from, to) {
+      bit = (old self).is_set(from.x + x - to.x, from.y + y - to.y)
+      @is_set(x, y) == op.apply(bit, (old self).is_set(x, y))
+    }
   }
 
   columns = clip_transfer(from.x, to.x, from.width, @width, @width) else return
   rows = clip_transfer(from.y, to.y, from.height, @height, @height) else return
-  word_op = WordOp.of(op)
-
-  // A copy starts at the end that it moves toward, so that each word is read before it's written.
-  is_backward = (rows.to.start, columns.to.start) > (rows.from, columns.from)
-  each_stretch(columns, rows, @height, @height, stretch => {
-    stretch.combine_within(edit @words, word_op, is_backward)
-  })
-}
-
-// Cuts a clipped copy into stretches. If it moves bits to the right, it starts from the right.
-inline fn each_stretch(
-  columns: Transfer,
-  rows: Transfer,
-  source_height: Size,
-  height: Size,
-  visit: fn(Stretch),
-) {
-  alignment = Alignment.of(columns)
-  count = alignment.span.group_count(rows.to.size() == max(source_height, height))
-  for i in 0..count {
-    group = alignment.span.group(if alignment.offset < 0 { count - 1 - i } else { i }, count)
-    (left, right) = alignment.sources(group.first)
-    visit(Stretch {
-      left: left * source_height + rows.from,
-      right: right * source_height + rows.from,
-      shift: alignment.shift,
-      to: group.first * height + rows.to.start,
-      size: group.strips * rows.to.size(),
-      mask: group.mask,
-    })
-  }
+  Plan.new(columns, rows, @height, @height).combine_within(edit @words, op)
 }
 
 // Moves every bit right by dx and down by dy. Those that leave the grid are lost, and the positions
@@ -119,4 +97,16 @@ spec fn is_copied_to(x: Int, y: Int, source: Grid, from: Rect, to: Point) -> Boo
     and 0 <= from.x + x - to.x < source.width
     and 0 <= y - to.y < from.height
     and 0 <= from.y + y - to.y < source.height
+}
+
+// Whether this grid is what a copy should make of `before`.
+spec fn Grid.is_copy_of(self, before: Grid, source: Grid, from: Rect, to: Point, op: Op) -> Bool {
+  every x in 0..@width, y in 0..@height {
+    @is_set(x, y)
+      == if is_copied_to(x, y, source, from, to) {
+        op.apply(source.is_set(from.x + x - to.x, from.y + y - to.y), before.is_set(x, y))
+      } else {
+        before.is_set(x, y)
+      }
+  }
 }

@@ -10,6 +10,8 @@ import ./words { Bit, word_bits }
 pub data Alignment { span: Span, offset: Int, shift: Bit, source_last: Size }
 
 pub inline fn Alignment.of(columns: Transfer) -> Alignment {
+  claim result.is_for(columns)
+
   distance = columns.from - columns.to.start
   Alignment {
     span: Span.of(columns.to),
@@ -17,6 +19,12 @@ pub inline fn Alignment.of(columns: Transfer) -> Alignment {
     shift: distance.floor_mod(word_bits),
     source_last: (columns.to.end - 1 + distance) / word_bits,
   }
+}
+
+pub spec fn Alignment.is_for(self, columns: Transfer) -> Bool {
+  @span.is_for(columns.to)
+    and @offset * word_bits + @shift == columns.from - columns.to.start
+    and @source_last == columns.source_of(columns.to.end - 1) / word_bits
 }
 
 // Returns the two strips of the source that a strip of the span lies over.

@@ -10,6 +10,7 @@ pub fn Span.of(columns: Interval) -> Span {
   claim never panics
   claim every x: Size { result.covers(x) == (columns.start <= x < columns.end) }
   claim if result.first == result.last { result.first_mask == result.last_mask }
+  claim result.is_for(columns)
 
   first = columns.start / word_bits
   last = (columns.end - 1) / word_bits
@@ -27,6 +28,16 @@ pub spec fn Span.covers(self, x: Int) -> Bool {
     bit_at(@last_mask, x % word_bits)
   } else {
     @first < word < @last
+  }
+}
+
+// Whether the span has just the strips that hold these columns, and `mask` picks out just their
+// bits.
+pub spec fn Span.is_for(self, columns: Interval) -> Bool {
+  @first == columns.start / word_bits and @last == (columns.end - 1) / word_bits and every x: Size {
+    if @first <= x / word_bits <= @last {
+      bit_at(@mask(x / word_bits), x % word_bits) == columns.has(x)
+    }
   }
 }
 

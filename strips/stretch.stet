@@ -1,9 +1,9 @@
-import ../operations { Op, WordOp }
+import ../operations { Op, WordOp, words_agree_with_bits }
 import ./vectors {
   Vector, each_vector, each_vector_backward, first_lanes, lanes, load, prefetch_distance,
   store_masked, vector_of,
 }
-import ./words { Bit, blend, straddle }
+import ./words { Bit, bit_at, blend, straddle }
 
 // The part of a copy that writes `size` consecutive words, from index `to` on. Their bits come from
 // as many words at `left` and at `right`, and only those in `mask` are written.
@@ -41,6 +41,14 @@ pub spec fn combined(before: u64, bits: u64, mask: u64, op: WordOp) -> u64 {
   claim if mask == 0 { result == before }
 
   blend(before, op.apply(bits, before), mask)
+}
+
+pub proof fn combines_bits(before: u64, bits: u64, mask: u64, op: Op, bit: Bit) {
+  spec was_set = bit_at(before, bit)
+  claim bit_at(combined(before, bits, mask, WordOp.of(op)), bit)
+    == if bit_at(mask, bit) { op.apply(bit_at(bits, bit), was_set) } else { was_set }
+
+  words_agree_with_bits(op, bits, before)
 }
 
 pub inline fn Stretch.combine(self, source: [u64], edit words: [u64], op: WordOp) {

@@ -1,0 +1,30 @@
+// Where a grid's bits are in its words, for claims about code that only has the words.
+
+import ./vectors { lanes }
+import ./words { bit_at, word_bits }
+
+// These follow a grid's last strip, so that a vector can start at any of its words. They stay
+// clear.
+pub const spare_words = lanes - 1
+
+pub spec fn has_strip(words: [u64], height: Int, strip: Int) -> Bool {
+  (strip + 1) * height + spare_words <= words.size
+}
+
+// Returns the word for row y of a strip. Past the last strip, that's a spare word or else 0.
+pub spec fn stored_word(words: [u64], height: Int, strip: Int, y: Int) -> u64 {
+  words.get(strip * height + y) else 0
+}
+
+// Whether the bit at (x, y) is set. Unlike `Grid.is_set`, this reads the padding too.
+pub spec fn stored_bit(words: [u64], height: Int, x: Int, y: Int) -> Bool {
+  x >= 0 and bit_at(stored_word(words, height, x / word_bits, y), x % word_bits)
+}
+
+// Each strip ends before any later one starts.
+pub proof fn strips_are_apart(a: Int, b: Int, height: Int) {
+  require height >= 0
+  claim if a < b { a * height + height <= b * height }
+  claim if a > b { b * height + height <= a * height }
+  claim if a == b { a * height == b * height }
+}
