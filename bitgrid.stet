@@ -20,12 +20,12 @@ import ./operations
 import ./strips/layout { spare_words, stored_bit, strips_are_apart }
 import ./strips/overlap { Overlap }
 import ./strips/plan { Plan }
+import ./strips/small { combine_rows, rotated_row_has_bit, rotated_rows }
 import ./strips/smears { Line, Neighborhood, Smears, Strip, max_reach }
 import ./strips/span { Span }
-import ./strips/stretch { combine_vectors }
 import ./strips/vectors {
   Vector, append, each_vector, find_set_word, first_lanes, first_set_word, lanes, last_set_word,
-  load, load_bytes, load_first, prefetch_distance, store, store_bytes, store_masked,
+  load, load_bytes, load_first, prefetch_distance, row_of, store, store_bytes, store_masked,
   transpose_words, union_of, vector_bytes, vector_of,
 }
 import ./strips/words {

@@ -6,6 +6,10 @@ pub data Point { x: Int, y: Int }
 // (x, y) is the top left corner.
 pub data Rect { x: Int, y: Int, width: Size, height: Size }
 
+pub spec fn Rect.has(self, x: Int, y: Int) -> Bool {
+  0 <= x - @x < @width and 0 <= y - @y < @height
+}
+
 // The columns or rows in start..end. There's at least one.
 pub data Interval { start: Size, end: Size } where start < end
 

@@ -6,8 +6,16 @@ part of bitgrid
 // Copies the rectangle `from` of another grid, so that its top left corner lands on `to`.
 pub inline fn Grid.copy_rect(edit self, source: Grid, from: Rect, to: Point, op: Op = :replace) {
   claim @bounds() == (old self).bounds()
-  tested claim every x: Int, y: Int {
+  claim never panics
+  claim every x: Int, y: Int {
     is_copied_to(x, y, source, from, to) or @is_set(x, y) == (old self).is_set(x, y)
+  }
+
+  claim every x: Int, y: Int {
+    if @contains(x, y) and is_copied_to(x, y, source, from, to) {
+      bit = source.is_set(from.x + x - to.x, from.y + y - to.y)
+      @is_set(x, y) == op.apply(bit, (old self).is_set(x, y))
+    }
   }
 
   is_small = 0 < from.width <= word_bits and 0 < from.height <= 4 * lanes
@@ -23,30 +31,54 @@ pub inline fn Grid.copy_rect(edit self, source: Grid, from: Rect, to: Point, op:
   }
 }
 
-// Copies a rectangle of n vectors, such as a glyph, whose time would otherwise go mostly on setting
-// up loops. Each row fits in a word, which is rotated to its place in one strip or two.
+// Copies a rectangle of n vectors, whose rows each fit in a word.
 simd fn Grid.copy_small<n>(edit self, source: Grid, from: Rect, to: Point, op: Op) {
   require 0 < from.width <= word_bits, (n - 1) * lanes < from.height <= n * lanes
   require source.encloses(from), @encloses(Rect { ..from, x: to.x, y: to.y })
+  claim never panics
+  claim @is_copy_of(old self, source, from, to, op)
 
-  left = source.index(from.x, from.y)
-  right = source.index(from.x + from.width - 1, from.y)
-  in_left = mask_from(from.x % word_bits)
-  var bits = [[u64(0); lanes]; n]
-  for i in 0..n {
-    lefts = load(source.words, left + i * lanes)
-    rights = load(source.words, right + i * lanes)
-    bits[i] =
-      vector_of(lane => blend(rights[lane], lefts[lane], in_left).rotate_left(to.x - from.x))
+  bits = source.small_rows<n>(from, to.x)
+  combine_rows(
+    edit @words,
+    @height,
+    @index(to.x, to.y),
+    Rect { ..from, x: to.x, y: to.y },
+    bits,
+    op,
+  )
+}
+
+// Returns a small rectangle's rows, with each bit where it will be in its word once the rectangle
+// starts at column `to`.
+inline fn Grid.small_rows<n>(self, from: Rect, to: Size) -> [Vector; n] {
+  proved require 0 < from.width <= word_bits,
+    (n - 1) * lanes < from.height <= n * lanes,
+    @encloses(from)
+  claim every x in to..to + from.width, y in 0..from.height {
+    bit_at(row_of(result, y), x % word_bits) == @is_set(from.x + x - to, from.y + y)
   }
 
-  at = @index(to.x, to.y)
-  start = to.x % word_bits
-  row = mask_through(from.width - 1)
-  combine_vectors(edit @words, at, bits, from.height, row <<% start, op)
-  if start + from.width > word_bits {
-    combine_vectors(edit @words, at + @height, bits, from.height, row >> (word_bits - start), op)
+  left = @index(from.x, from.y)
+  right = @index(from.x + from.width - 1, from.y)
+  rows = rotated_rows<n>(@words, left, right, from.x % word_bits, to - from.x)
+  prove every x in to..to + from.width, y in 0..from.height {
+    bit_at(row_of(rows, y), x % word_bits) == @is_set(from.x + x - to, from.y + y)
+  } by {
+    column = from.x + x - to
+    rotated_row_has_bit(
+      @words[left + y],
+      @words[right + y],
+      from.x % word_bits,
+      to - from.x,
+      column % word_bits,
+      x % word_bits,
+    )
+    strips_are_apart(column / word_bits, from.x / word_bits, @height)
+    strips_are_apart(column / word_bits, (from.x + from.width - 1) / word_bits, @height)
   }
+
+  rows
 }
 
 simd fn Grid.copy_clipped(edit self, source: Grid, from: Rect, to: Point, op: Op) {
@@ -60,6 +92,10 @@ simd fn Grid.copy_clipped(edit self, source: Grid, from: Rect, to: Point, op: Op
 
 // Copies all of another grid, so that its top left corner lands on `at`.
 pub fn Grid.draw(edit self, source: Grid, at: Point, op: Op = :union) {
+  claim @bounds() == (old self).bounds()
+  claim never panics
+  claim @is_copy_of(old self, source, source.bounds(), at, op)
+
   @copy_rect(source, source.bounds(), at, op)
 }
 

@@ -104,44 +104,7 @@ inline fn Stretch.bits(self, source: [u64], at: Int) -> Vector {
   vector_of(lane => straddle(left[lane], right[lane], @shift))
 }
 
-// Combines the first `size` words of `bits` into those from `at` on, where the mask is set.
-pub inline fn combine_vectors<n>(
-  edit words: [u64],
-  at: Int,
-  bits: [Vector; n],
-  size: Size,
-  mask: u64,
-  op: Op,
-) {
-  require (n - 1) * lanes < size <= n * lanes, 0 <= at <= words.size - n * lanes
-  claim every i in 0..words.size {
-    before = (old words)[i]
-    words[i]
-      == if at <= i < at + size {
-        combined(before, bits[(i - at) / lanes][(i - at) % lanes], mask, WordOp.of(op))
-      } else {
-        before
-      }
-  }
-
-  word_op = WordOp.of(op)
-  for i in 0..n {
-    invariant every j in 0..words.size {
-      before = (old words)[j]
-      words[j]
-        == if at <= j < at + min(size, i * lanes) {
-          combined(before, bits[(j - at) / lanes][(j - at) % lanes], mask, word_op)
-        } else {
-          before
-        }
-    }
-
-    masks = if i < n - 1 { [mask; lanes] } else { first_lanes(size - i * lanes, mask) }
-    combine_vector(edit words, at + i * lanes, bits[i], masks, word_op)
-  }
-}
-
-inline fn combine_vector(edit words: [u64], at: Int, bits: Vector, masks: Vector, op: WordOp) {
+pub inline fn combine_vector(edit words: [u64], at: Int, bits: Vector, masks: Vector, op: WordOp) {
   claim every i in 0..words.size {
     words[i]
       == if at <= i < at + lanes and masks[i - at] != 0 {

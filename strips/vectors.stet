@@ -7,6 +7,11 @@ pub const vector_bytes = 8 * lanes
 
 pub type Vector = [u64; lanes]
 
+// Returns a word of some vectors that follow each other.
+pub spec fn row_of(vectors: [Vector], y: Int) -> u64 {
+  if 0 <= y < vectors.size * lanes { vectors[y / lanes][y % lanes] } else { 0 }
+}
+
 pub inline fn vector_of(word: fn(Int) -> u64) -> Vector {
   var vector = [u64(0); lanes]
   for lane in 0..lanes { vector[lane] = word(lane) }

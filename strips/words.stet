@@ -64,3 +64,15 @@ pub fn first_column(index: Size, word: u64) -> Int { index * word_bits + word.tr
 
 // The same for the word's last set bit.
 pub fn last_column(index: Size, word: u64) -> Int { index * word_bits + word.bit_width() - 1 }
+
+pub proof fn rotation_moves_bit(word: u64, distance: Int, from: Bit, to: Bit) {
+  require (from + distance).floor_mod(word_bits) == to
+  claim bit_at(word.rotate_left(distance), to) == bit_at(word, from)
+  claim bit_at(word.rotate_right(distance), from) == bit_at(word, to)
+}
+
+pub proof fn shifts_move_bit(word: u64, distance: Bit, bit: Bit) {
+  claim bit_at(word <<% distance, bit) == (bit >= distance and bit_at(word, bit - distance))
+  claim bit_at(word >> distance, bit)
+    == (bit + distance < word_bits and bit_at(word, bit + distance))
+}
