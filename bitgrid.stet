@@ -29,8 +29,8 @@ import ./strips/vectors {
   transpose_words, union_of, vector_bytes, vector_of,
 }
 import ./strips/words {
-  bit_at, blend, first_column, last_column, mask_from, mask_through, repeated, straddle, with_bit,
-  word_bits, words_for,
+  bit_at, blend, first_column, last_column, mask_from, mask_through, repeated, rotation_moves_bit,
+  straddle, with_bit, word_bits, words_for,
 }
 
 pub type Op = operations.Op

@@ -3,6 +3,9 @@
 
 pub data Point { x: Int, y: Int }
 
+// Whether the point comes after (x, y) in reading order.
+pub spec fn Point.is_after(self, x: Int, y: Int) -> Bool { @y > y or (@y == y and @x > x) }
+
 // (x, y) is the top left corner.
 pub data Rect { x: Int, y: Int, width: Size, height: Size }
 

@@ -101,15 +101,17 @@ inline fn swap_corners<n>(edit tile: [Vector; lanes]) {
   }
 }
 
-pub inline fn union_of(a: Vector, b: Vector) -> Vector { vector_of(lane => a[lane] | b[lane]) }
+pub inline fn union_of(a: Vector, b: Vector) -> Vector {
+  claim every lane in 0..lanes { (result[lane] == 0) == (a[lane] == 0 and b[lane] == 0) }
+
+  vector_of(lane => a[lane] | b[lane])
+}
 
 // Returns the index of the first of `size` words that isn't clear. `words_from` returns the vector
 // that starts at an index, and any lanes past the last word are ignored.
 pub inline fn find_set_word(size: Size, words_from: fn(Int) -> Vector) -> Int? {
   for at in 0..size by lanes {
-    found = set_lanes(words_from(at))
-    if found == 0 { continue }
-    index = at + found.trailing_zeros()
+    index = at + (first_set_lane(words_from(at)) else continue)
     return if index < size { index } else { none }
   }
 
@@ -130,8 +132,18 @@ pub inline fn last_set_word(words: [u64], size: Size) -> Int? {
   none
 }
 
+inline fn first_set_lane(vector: Vector) -> Int? {
+  claim if result is some(lane) { 0 <= lane < lanes and vector[lane] != 0 }
+  claim every lane in 0..lanes { lane >= (result else lanes) or vector[lane] == 0 }
+
+  found = set_lanes(vector)
+  if found == 0 { none } else { found.trailing_zeros() }
+}
+
 // Returns a bit for each lane, which is set unless the lane is clear.
 inline fn set_lanes(vector: Vector) -> u8 {
+  claim every lane in 0..8 { ((result >> lane) & 1 == 1) == (vector[lane] != 0) }
+
   var found = u8(0)
   for lane in 0..lanes {
     found |= if vector[lane] != 0 { u8(1) << lane } else { 0 }

@@ -76,3 +76,9 @@ pub proof fn shifts_move_bit(word: u64, distance: Bit, bit: Bit) {
   claim bit_at(word >> distance, bit)
     == (bit + distance < word_bits and bit_at(word, bit + distance))
 }
+
+pub proof fn trailing_zeros_are_clear(word: u64) {
+  spec zeros = word.trailing_zeros()
+  claim if word == 0 { zeros == word_bits } else { zeros < word_bits and bit_at(word, zeros) }
+  claim every bit in 0..64 { bit >= zeros or not bit_at(word, bit) }
+}
