@@ -61,7 +61,8 @@ inline fn Grid.small_rows<n>(self, from: Rect, to: Size) -> [Vector; n] {
 
   left = @index(from.x, from.y)
   right = @index(from.x + from.width - 1, from.y)
-  rows = rotated_rows<n>(@words, left, right, from.x % word_bits, to - from.x)
+  in_left = mask_from(from.x % word_bits)
+  rows = rotated_rows<n>(@words, left, right, in_left, to - from.x)
   prove every x in to..to + from.width, y in 0..from.height {
     bit_at(row_of(rows, y), x % word_bits) == @is_set(from.x + x - to, from.y + y)
   } by {

@@ -10,35 +10,35 @@ import ./words {
   Bit, bit_at, blend, mask_from, mask_through, rotation_moves_bit, shifts_move_bit, word_bits,
 }
 
-// Reads rows that start at bit `start` of the words at `left`, and carry on into those at `right`.
+// Reads rows that have the bits `in_left` of the words at `left`, and the rest of those at `right`.
 // Each is rotated left by `distance`.
 pub inline fn rotated_rows<n>(
   words: [u64],
   left: Size,
   right: Size,
-  start: Bit,
+  in_left: u64,
   distance: Int,
 ) -> [Vector; n] {
   proved require max(left, right) + n * lanes <= words.size
   claim every y in 0..n * lanes {
-    row_of(result, y) == rotated_row(words[left + y], words[right + y], start, distance)
+    row_of(result, y) == rotated_row(words[left + y], words[right + y], in_left, distance)
   }
 
   var rows = [[u64(0); lanes]; n]
   for i in 0..n {
     invariant every y in 0..i * lanes {
-      row_of(rows, y) == rotated_row(words[left + y], words[right + y], start, distance)
+      row_of(rows, y) == rotated_row(words[left + y], words[right + y], in_left, distance)
     }
 
     (lefts, rights) = (load(words, left + i * lanes), load(words, right + i * lanes))
-    rows[i] = vector_of(lane => rotated_row(lefts[lane], rights[lane], start, distance))
+    rows[i] = vector_of(lane => rotated_row(lefts[lane], rights[lane], in_left, distance))
   }
 
   rows
 }
 
-pub inline fn rotated_row(left: u64, right: u64, start: Bit, distance: Int) -> u64 {
-  blend(right, left, mask_from(start)).rotate_left(distance)
+pub inline fn rotated_row(left: u64, right: u64, in_left: u64, distance: Int) -> u64 {
+  blend(right, left, in_left).rotate_left(distance)
 }
 
 pub proof fn rotated_row_has_bit(
@@ -50,7 +50,7 @@ pub proof fn rotated_row_has_bit(
   to: Bit,
 ) {
   require (from + distance).floor_mod(word_bits) == to
-  claim bit_at(rotated_row(left, right, start, distance), to)
+  claim bit_at(rotated_row(left, right, mask_from(start), distance), to)
     == bit_at(if from >= start { left } else { right }, from)
 
   rotation_moves_bit(blend(right, left, mask_from(start)), distance, from, to)
