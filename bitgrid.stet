@@ -17,12 +17,13 @@ part grid/transposition
 import masks { bitmask_x64 }
 import ./geometry { Interval, Transfer, clip, clip_transfer }
 import ./operations
-import ./strips/layout { spare_words, stored_bit, strips_are_apart }
+import ./strips/layout { spare_words, stored_bit, stored_word, strips_are_apart }
 import ./strips/overlap { Overlap }
 import ./strips/plan { Plan }
 import ./strips/small { combine_rows, rotated_row_has_bit, rotated_rows }
 import ./strips/smears { Line, Neighborhood, Smears, Strip, max_reach }
 import ./strips/span { Span }
+import ./strips/updates { update_rectangle }
 import ./strips/vectors {
   Vector, append, each_vector, find_set_word, first_lanes, first_set_word, lanes, last_set_word,
   load, load_bytes, load_first, prefetch_distance, row_of, store, store_bytes, store_masked,
@@ -49,6 +50,7 @@ pub type Grid {
   strips: Size,
   words: List<u64>,
 } where strips == words_for(width) and words.size == strips * height + spare_words
+  claim every pub method { @width == old @width and @height == old @height }
 
 Grid is Equal
 
@@ -122,7 +124,6 @@ pub fn Grid.is_set(self, x: Int, y: Int) -> Bool {
 // Sets the bit at (x, y), or clears it if `value` is false.
 pub fn Grid.set(edit self, x: Int, y: Int, value: Bool = true) {
   require @contains(x, y)
-  claim @width == old @width and @height == old @height
   claim @is_set(x, y) == value
   claim every column: Int, row: Int {
     (column == x and row == y) or @is_set(column, row) == (old self).is_set(column, row)

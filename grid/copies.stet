@@ -5,7 +5,6 @@ part of bitgrid
 
 // Copies the rectangle `from` of another grid, so that its top left corner lands on `to`.
 pub inline fn Grid.copy_rect(edit self, source: Grid, from: Rect, to: Point, op: Op = :replace) {
-  claim @bounds() == (old self).bounds()
   claim never panics
   claim every x: Int, y: Int {
     is_copied_to(x, y, source, from, to) or @is_set(x, y) == (old self).is_set(x, y)
@@ -93,7 +92,6 @@ simd fn Grid.copy_clipped(edit self, source: Grid, from: Rect, to: Point, op: Op
 
 // Copies all of another grid, so that its top left corner lands on `at`.
 pub fn Grid.draw(edit self, source: Grid, at: Point, op: Op = :union) {
-  claim @bounds() == (old self).bounds()
   claim never panics
   claim @is_copy_of(old self, source, source.bounds(), at, op)
 
@@ -103,7 +101,6 @@ pub fn Grid.draw(edit self, source: Grid, at: Point, op: Op = :union) {
 // Like `copy_rect`, with this grid as the source. The two rectangles may overlap, and the result is
 // what copying from a snapshot would give.
 pub simd fn Grid.copy_within(edit self, from: Rect, to: Point, op: Op = :replace) {
-  claim @bounds() == (old self).bounds()
   claim never panics
   claim every x: Int, y: Int {
     is_copied_to(x, y, old self, from, to) or @is_set(x, y) == (old self).is_set(x, y)
@@ -124,6 +121,12 @@ pub simd fn Grid.copy_within(edit self, from: Rect, to: Point, op: Op = :replace
 // Moves every bit right by dx and down by dy. Those that leave the grid are lost, and the positions
 // that are left behind get `vacated`.
 pub fn Grid.shift(edit self, dx: Int, dy: Int, vacated: Bool = false) {
+  claim never panics
+  claim every x in 0..@width, y in 0..@height {
+    came_from_inside = @bounds().has(x - dx, y - dy)
+    @is_set(x, y) == if came_from_inside { (old self).is_set(x - dx, y - dy) } else { vacated }
+  }
+
   @copy_within(@bounds(), Point { x: dx, y: dy })
   @fill_outside(Rect { ..@bounds(), x: dx, y: dy }, vacated)
 }

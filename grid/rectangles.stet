@@ -67,12 +67,22 @@ simd fn Grid.count_groups(self, span: Span, rows: Interval) -> Int {
 
 // Sets every bit in a rectangle, or clears them if `value` is false.
 pub simd fn Grid.fill(edit self, area: Rect, value: Bool = true) {
+  claim never panics
+  claim every x in 0..@width, y in 0..@height {
+    @is_set(x, y) == if area.has(x, y) { value } else { (old self).is_set(x, y) }
+  }
+
   word = repeated(value)
   @update(area, _ => word)
 }
 
 // Gives `value` to every bit that isn't in the rectangle.
 fn Grid.fill_outside(edit self, area: Rect, value: Bool) {
+  claim never panics
+  claim every x in 0..@width, y in 0..@height {
+    @is_set(x, y) == if area.has(x, y) { (old self).is_set(x, y) } else { value }
+  }
+
   columns = clip(area.x, area.width, @width) else return @fill(@bounds(), value)
   rows = clip(area.y, area.height, @height) else return @fill(@bounds(), value)
   @fill(Rect { ..@bounds(), height: rows.start }, value)
@@ -82,19 +92,28 @@ fn Grid.fill_outside(edit self, area: Rect, value: Bool) {
 }
 
 // Sets the clear bits in a rectangle, and clears the set ones.
-pub simd fn Grid.invert(edit self, area: Rect) { @update(area, word => ~word) }
-
-inline fn Grid.update(edit self, area: Rect, change: fn(u64) -> u64) {
-  span = Span.of(clip(area.x, area.width, @width) else return)
-  rows = clip(area.y, area.height, @height) else return
-  count = span.group_count(rows.size() == @height)
-  for i in 0..count {
-    group = span.group(i, count)
-    size = group.strips * rows.size()
-    edit words = @words_from(group.first, rows.start, size)
-    each_vector(size, group.mask, (at, masks) => {
-      before = load(words, at)
-      store_masked(edit words, at, vector_of(lane => change(before[lane])), masks)
-    })
+pub simd fn Grid.invert(edit self, area: Rect) {
+  claim never panics
+  claim every x in 0..@width, y in 0..@height {
+    (@is_set(x, y) != (old self).is_set(x, y)) == area.has(x, y)
   }
+
+  @update(area, word => ~word)
+}
+
+inline fn Grid.update(edit self, area: Rect, change: pure fn(u64) -> u64) {
+  claim never panics
+  claim every x in 0..@width, y in 0..@height {
+    before = stored_word(old @words, @height, x / word_bits, y)
+    @is_set(x, y)
+      == if area.has(x, y) {
+        bit_at(change(before), x % word_bits)
+      } else {
+        (old self).is_set(x, y)
+      }
+  }
+
+  columns = clip(area.x, area.width, @width) else return
+  rows = clip(area.y, area.height, @height) else return
+  update_rectangle(edit @words, @height, columns, rows, change)
 }

@@ -1,5 +1,6 @@
 // Where a grid's bits are in its words, for claims about code that only has the words.
 
+import ../geometry { Interval }
 import ./vectors { lanes }
 import ./words { bit_at, word_bits }
 
@@ -27,4 +28,24 @@ pub proof fn strips_are_apart(a: Int, b: Int, height: Int) {
   claim if a < b { a * height + height <= b * height }
   claim if a > b { b * height + height <= a * height }
   claim if a == b { a * height == b * height }
+}
+
+// Some rows of one strip are consecutive words, and so are all the rows of several strips.
+pub proof fn rows_are_consecutive(
+  first: Size,
+  strips: Size,
+  rows: Interval,
+  height: Size,
+  strip: Size,
+  y: Size,
+) {
+  spec at = strip * height + y - (first * height + rows.start)
+
+  require y < height, rows.end <= height, strips == 1 or rows.size() == height
+
+  claim (0 <= at < strips * rows.size()) == (first <= strip < first + strips and rows.has(y))
+
+  prove strips * rows.size() == if strips == 1 { rows.size() } else { strips * height }
+  strips_are_apart(strip, first, height)
+  strips_are_apart(strip, first + strips, height)
 }

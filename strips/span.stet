@@ -57,6 +57,11 @@ pub inline fn Span.group_count(self, is_full_height: Bool) -> Size {
   if is_full_height { min(strips, 3) } else { strips }
 }
 
+// Returns the strip at which a group starts. For the group after the last, that's the span's end.
+pub spec fn Span.group_start(self, index: Int, count: Int) -> Int {
+  if index > 1 { @last + 1 - (count - index) } else { @first + index }
+}
+
 // Returns one of the span's `count` groups.
 pub inline fn Span.group(self, index: Size, count: Size) -> Group {
   joined = @last - @first + 1 - count

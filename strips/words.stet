@@ -46,6 +46,8 @@ pub fn blend(outside: u64, inside: u64, mask: u64) -> u64 {
 
 // Returns a word whose bits are all `value`.
 pub fn repeated(value: Bool) -> u64 {
+  claim every bit in 0..64 { bit_at(result, bit) == value }
+
   if value { u64.max_value() } else { 0 }
 }
 
