@@ -18,6 +18,7 @@ import masks { bitmask_x64 }
 import ./geometry { Interval, Transfer, clip, clip_transfer }
 import ./operations
 import ./strips/layout { spare_words, stored_bit, stored_word, strips_are_apart }
+import ./strips/mirror { mirror_rows, reverse_strip }
 import ./strips/overlap { Overlap }
 import ./strips/plan { Plan }
 import ./strips/small { combine_rows, rotated_row_has_bit, rotated_rows }
@@ -118,6 +119,9 @@ pub fn Grid.contains(self, x: Int, y: Int) -> Bool { 0 <= x < @width and 0 <= y 
 
 // Whether the bit at (x, y) is set. No bit outside the grid is.
 pub fn Grid.is_set(self, x: Int, y: Int) -> Bool {
+  claim never panics
+  claim result == (@contains(x, y) and stored_bit(@words, @height, x, y))
+
   @contains(x, y) and bit_at(@words[x / word_bits * @height + y], x % word_bits)
 }
 

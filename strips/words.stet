@@ -41,6 +41,8 @@ pub fn blend(outside: u64, inside: u64, mask: u64) -> u64 {
     bit_at(result, bit) == bit_at(if bit_at(mask, bit) { inside } else { outside }, bit)
   }
 
+  claim if mask == u64.max_value() { result == inside }
+
   outside ^ ((outside ^ inside) & mask)
 }
 
