@@ -8,6 +8,7 @@ part grid/bytes
 part grid/contacts
 part grid/copies
 part grid/crops
+part grid/drafts
 part grid/flips
 part grid/patterns
 part grid/pictures
@@ -17,7 +18,7 @@ part grid/transposition
 import masks { bitmask_x64 }
 import ./geometry { Interval, Transfer, clip, clip_transfer }
 import ./operations
-import ./strips/layout { spare_words, stored_bit, stored_word, strips_are_apart }
+import ./strips/layout { spare_words, stored_bit, stored_word, strip_is_appended, strips_are_apart }
 import ./strips/mirror { mirror_rows, reverse_strip }
 import ./strips/overlap { Overlap }
 import ./strips/plan { Plan }
@@ -31,8 +32,8 @@ import ./strips/vectors {
   transpose_words, union_of, vector_bytes, vector_of,
 }
 import ./strips/words {
-  bit_at, blend, first_column, last_column, mask_from, mask_through, repeated, rotation_moves_bit,
-  straddle, with_bit, word_bits, words_for,
+  bit_at, blend, first_column, last_column, mask_from, mask_through, masked, repeated,
+  rotation_moves_bit, straddle, with_bit, word_bits, words_for,
 }
 
 pub type Op = operations.Op
@@ -89,22 +90,6 @@ pub simd fn Grid.filled_by(width: Size, height: Size, is_set: fn(Int, Int) -> Bo
   }
 
   grid
-}
-
-// Returns a grid whose strips are made in turn, so that its words needn't be cleared first.
-// `add_strip` appends one in whole vectors, and the words that are too many are dropped.
-inline fn Grid.by_strips(width: Size, height: Size, add_strip: fn(Size, edit List<u64>)) -> Grid {
-  if width == 0 or height == 0 { return Grid.new(width, height) }
-  strips = words_for(width)
-  var words = List<u64>()
-  words.reserve_exact(word_count(strips, height))
-  for strip in 0..strips {
-    add_strip(strip, edit words)
-    words.truncate((strip + 1) * height)
-  }
-
-  words.grow_by(spare_words, 0)
-  Grid { width, height, strips, words }
 }
 
 inline fn word_count(strips: Size, height: Size) -> Size {

@@ -96,7 +96,8 @@ pub fn Grid.shrunk(self, pattern: Pattern, outside: Bool = false) -> Grid {
 // Combines, for each position, the bits that a pattern of centered lines covers from there.
 fn Grid.smeared(self, lines: [Line], outside: Bool, combine: fn(u64, u64) -> u64) -> Grid {
   var smears = Smears.new(lines)
-  Grid.by_strips(@width, @height, (strip, edit words) => {
+  var draft = Draft.new(@width, @height)
+  for strip in 0..draft.strips() {
     source = Neighborhood {
       left: @strip_or_outside(strip - 1),
       middle: @strip_or_outside(strip),
@@ -105,8 +106,11 @@ fn Grid.smeared(self, lines: [Line], outside: Bool, combine: fn(u64, u64) -> u64
       outside: repeated(outside),
     }
 
-    smears.apply(source, edit words, combine)
-  })
+    smears.apply(source, edit draft.words, combine)
+    draft.end_strip(strip)
+  }
+
+  draft.finish()
 }
 
 // A band of rows has about this many words, so that it stays in the processor's nearest cache. But

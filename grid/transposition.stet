@@ -7,22 +7,37 @@ type Block = [Vector; word_bits / lanes]
 
 // Returns a grid whose rows are this one's columns, so that the bit at (x, y) goes to (y, x).
 pub simd fn Grid.transposed(self) -> Grid {
-  Grid.by_strips(@height, @width, (band, edit words) => {
-    for strip in 0..@strips {
-      var block = @block(strip, band * word_bits)
-      transpose_block(edit block)
-      columns = @width - strip * word_bits
-      if columns >= word_bits {
-        var rows = [u64(0); word_bits]
-        for i in 0..block.size { store(edit rows, i * lanes, block[i]) }
-        append(edit words, rows)
-      } else {
-        for i in 0..block.size {
-          if i * lanes < columns { append(edit words, block[i]) }
-        }
-      }
+  var draft = Draft.new(@height, @width)
+  for band in 0..draft.strips() {
+    @append_columns(band * word_bits, edit draft.words)
+    draft.end_strip(band)
+  }
+
+  draft.finish()
+}
+
+// Appends a word for each column of the 64 rows from `top` on, in whole vectors.
+inline fn Grid.append_columns(self, top: Size, edit words: List<u64>) {
+  require top < @height
+
+  for strip in 0..@strips {
+    var block = @block(strip, top)
+    transpose_block(edit block)
+    append_block(edit words, block, @width - strip * word_bits)
+  }
+}
+
+// Appends the vectors that hold a block's first `count` rows.
+inline fn append_block(edit words: List<u64>, block: Block, count: Int) {
+  if count >= word_bits {
+    var rows = [u64(0); word_bits]
+    for i in 0..block.size { store(edit rows, i * lanes, block[i]) }
+    append(edit words, rows)
+  } else {
+    for i in 0..block.size {
+      if i * lanes < count { append(edit words, block[i]) }
     }
-  })
+  }
 }
 
 // The rows past the grid's last are clear, and become the result's padding.

@@ -49,3 +49,23 @@ pub proof fn rows_are_consecutive(
   strips_are_apart(strip, first, height)
   strips_are_apart(strip, first + strips, height)
 }
+
+// Appending a strip leaves the earlier ones as they were.
+pub proof fn strip_is_appended(before: [u64], after: [u64], height: Size, strip: Size) {
+  spec left = strip * word_bits
+
+  require before.size == strip * height,
+    after.size == before.size + height,
+    before.is_prefix_of(after)
+
+  claim every x in 0..left + word_bits, y in 0..height {
+    stored_bit(after, height, x, y)
+      == if x < left {
+        stored_bit(before, height, x, y)
+      } else {
+        bit_at(after[before.size + y], x - left)
+      }
+  } by {
+    strips_are_apart(x / word_bits, strip, height)
+  }
+}

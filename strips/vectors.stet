@@ -36,6 +36,8 @@ pub const prefetch_distance = 512
 
 // Appends a vector, or several.
 pub inline fn append<n>(edit words: List<u64>, more: [u64; n]) {
+  claim words == old words + more
+
   for at in 0..n by lanes { words.prefetch(words.size + prefetch_distance + at) }
   words.extend(more)
 }

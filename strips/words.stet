@@ -35,6 +35,14 @@ pub fn mask_through(bit: Bit) -> u64 {
   u64.max_value() >> (word_bits - 1 - bit)
 }
 
+pub inline fn masked(word: u64, mask: u64) -> u64 {
+  claim every bit in 0..64 {
+    bit_at(result, bit) == (bit_at(word, bit) and bit_at(mask, bit))
+  }
+
+  word & mask
+}
+
 // Returns the bits of `inside` where the mask is set, and those of `outside` elsewhere.
 pub fn blend(outside: u64, inside: u64, mask: u64) -> u64 {
   claim every bit in 0..64 {
