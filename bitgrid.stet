@@ -18,6 +18,7 @@ part grid/transposition
 import masks { bitmask_x64 }
 import ./geometry { Interval, Transfer, clip, clip_transfer }
 import ./operations
+import ./strips/blocks { Block, transpose_block }
 import ./strips/layout { spare_words, stored_bit, stored_word, strip_is_appended, strips_are_apart }
 import ./strips/mirror { mirror_rows, reverse_strip }
 import ./strips/overlap { Overlap }

@@ -2,15 +2,20 @@
 
 part of bitgrid
 
-// 64 rows of a strip.
-type Block = [Vector; word_bits / lanes]
-
 // Returns a grid whose rows are this one's columns, so that the bit at (x, y) goes to (y, x).
 pub simd fn Grid.transposed(self) -> Grid {
+  claim result.width == @height and result.height == @width
+  claim every x in 0..@width, y in 0..@height { result.is_set(y, x) == @is_set(x, y) }
+
   var draft = Draft.new(@height, @width)
   for band in 0..draft.strips() {
+    invariant draft.words.size == band * @width
+    invariant every x in 0..@width, y in 0..band * word_bits { draft.is_set(y, x) == @is_set(x, y) }
+
+    spec before = draft.words
     @append_columns(band * word_bits, edit draft.words)
     draft.end_strip(band)
+    proof strip_is_appended(before, draft.words, @width, band)
   }
 
   draft.finish()
@@ -19,8 +24,20 @@ pub simd fn Grid.transposed(self) -> Grid {
 // Appends a word for each column of the 64 rows from `top` on, in whole vectors.
 inline fn Grid.append_columns(self, top: Size, edit words: List<u64>) {
   require top < @height
+  claim (old words).is_prefix_of(words) and words.size >= old words.size + @width
+  claim every x in 0..@width, y in 0..word_bits {
+    bit_at(words[old words.size + x], y) == @is_set(x, top + y)
+  }
 
   for strip in 0..@strips {
+    spec done = min(strip * word_bits, @width)
+
+    invariant (old words).is_prefix_of(words)
+      and done <= words.size - old words.size <= strip * word_bits
+    invariant every x in 0..done, y in 0..word_bits {
+      bit_at(words[old words.size + x], y) == @is_set(x, top + y)
+    }
+
     var block = @block(strip, top)
     transpose_block(edit block)
     append_block(edit words, block, @width - strip * word_bits)
@@ -29,6 +46,10 @@ inline fn Grid.append_columns(self, top: Size, edit words: List<u64>) {
 
 // Appends the vectors that hold a block's first `count` rows.
 inline fn append_block(edit words: List<u64>, block: Block, count: Int) {
+  claim (old words).is_prefix_of(words)
+    and min(count, word_bits) <= words.size - old words.size <= word_bits
+  claim every i in old words.size..words.size { words[i] == row_of(block, i - old words.size) }
+
   if count >= word_bits {
     var rows = [u64(0); word_bits]
     for i in 0..block.size { store(edit rows, i * lanes, block[i]) }
@@ -42,6 +63,12 @@ inline fn append_block(edit words: List<u64>, block: Block, count: Int) {
 
 // The rows past the grid's last are clear, and become the result's padding.
 inline fn Grid.block(self, strip: Size, top: Size) -> Block {
+  proved require strip < @strips, top < @height
+  claim every y in 0..word_bits {
+    row_of(result, y)
+      == if top + y < @height { stored_word(@words, @height, strip, top + y) } else { 0 }
+  }
+
   rows = min(@height - top, word_bits)
   words = @words_from(strip, top, rows)
 
@@ -58,39 +85,4 @@ inline fn Grid.block(self, strip: Size, top: Size) -> Block {
   }
 
   block
-}
-
-inline fn transpose_block(edit block: Block) {
-  swap_between_vectors<32>(edit block, 0x0000_0000_ffff_ffff)
-  swap_between_vectors<16>(edit block, 0x0000_ffff_0000_ffff)
-  swap_between_vectors<8>(edit block, 0x00ff_00ff_00ff_00ff)
-  swap_between_lanes<4>(edit block, 0x0f0f_0f0f_0f0f_0f0f)
-  swap_between_lanes<2>(edit block, 0x3333_3333_3333_3333)
-  swap_between_lanes<1>(edit block, 0x5555_5555_5555_5555)
-}
-
-// Cuts the block into squares of 2n bits a side, and swaps the top right and bottom left quarters
-// of each. `left_halves` has the columns of the squares' left halves.
-inline fn swap_between_vectors<n>(edit block: Block, left_halves: u64) {
-  for i in 0..block.size {
-    if (i * lanes) & n == 0 {
-      below = i | (n / lanes)
-      (upper, lower) = (block[i], block[below])
-      block[i] = vector_of(lane => blend(lower[lane] <<% n, upper[lane], left_halves))
-      block[below] = vector_of(lane => blend(lower[lane], upper[lane] >> n, left_halves))
-    }
-  }
-}
-
-// The same, for squares whose rows are all in one vector.
-inline fn swap_between_lanes<n>(edit block: Block, left_halves: u64) {
-  kept = vector_of(lane => if lane & n == 0 { left_halves } else { ~left_halves })
-  for i in 0..block.size {
-    rows = block[i]
-    partners = vector_of(lane => rows[lane ^ n])
-    block[i] = vector_of(lane => {
-      moved = partners[lane].rotate_left(if lane & n == 0 { n } else { word_bits - n })
-      blend(moved, rows[lane], kept[lane])
-    })
-  }
 }
