@@ -10,6 +10,7 @@ part grid/copies
 part grid/crops
 part grid/drafts
 part grid/flips
+part grid/padding
 part grid/patterns
 part grid/pictures
 part grid/rectangles
@@ -19,7 +20,10 @@ import masks { bitmask_x64 }
 import ./geometry { Interval, Transfer, clip, clip_transfer }
 import ./operations
 import ./strips/blocks { Block, transpose_block }
-import ./strips/layout { spare_words, stored_bit, stored_word, strip_is_appended, strips_are_apart }
+import ./strips/layout {
+  is_padded, padding_stays_clear, spare_words, stored_bit, stored_word, strip_is_appended,
+  strips_are_apart,
+}
 import ./strips/mirror { mirror_rows, reverse_strip }
 import ./strips/overlap { Overlap }
 import ./strips/plan { Plan }
@@ -34,7 +38,7 @@ import ./strips/vectors {
 }
 import ./strips/words {
   bit_at, blend, first_column, last_column, mask_from, mask_through, masked, repeated,
-  rotation_moves_bit, straddle, with_bit, word_bits, words_for,
+  rotation_moves_bit, straddle, same_bits_make_the_same_word, with_bit, word_bits, words_for,
 }
 
 pub type Op = operations.Op
@@ -45,14 +49,15 @@ pub type Rect = geometry.Rect
 // a strip, and `words` has one strip after another, each from top to bottom. All of a strip's words
 // need the same shift and mask, so even a narrow shape can be handled many rows at a time.
 //
-// The bits after a row's last column are its padding, and everything that writes to `words` leaves
-// them clear. That's what lets `==` and searches take whole words.
+// The bits after a row's last column are its padding.
 pub type Grid {
   pub readonly width: Size,
   pub readonly height: Size,
   strips: Size,
   words: List<u64>,
 } where strips == words_for(width) and words.size == strips * height + spare_words
+  // The padding and the spare words are clear, which lets `==` and searches take whole words.
+  claim is_padded(@words, @width, @height)
   claim every pub method { @width == old @width and @height == old @height }
 
 Grid is Equal
@@ -83,10 +88,12 @@ pub simd fn Grid.filled_by(width: Size, height: Size, is_set: fn(Int, Int) -> Bo
   // Packing a row's answers after they're all in lets a simple rule be vectorized.
   var answers = List.filled(grid.strips * word_bits, u8(0))
   for y in 0..height {
+    invariant every x in width..answers.size { answers[x] == 0 }
+
     for x in 0..width { answers[x] = u8(is_set(x, y)) }
     for strip in 0..grid.strips {
       bits = answers.chunk(strip, word_bits)
-      grid.strip(strip)[y] = bitmask_x64(bit => bits[bit] != 0)
+      grid.set_word(strip, y, bitmask_x64(bit => bits[bit] != 0))
     }
   }
 
@@ -119,8 +126,29 @@ pub fn Grid.set(edit self, x: Int, y: Int, value: Bool = true) {
     (column == x and row == y) or @is_set(column, row) == (old self).is_set(column, row)
   }
 
-  edit word = @words[x / word_bits * @height + y]
-  word = with_bit(word, x % word_bits, value)
+  proof word_has_its_columns(self, x / word_bits, y)
+  @set_word(x / word_bits, y, with_bit(@words[@index(x, y)], x % word_bits, value))
+}
+
+// Replaces row y of a strip.
+inline fn Grid.set_word(edit self, index: Size, y: Size, word: u64) {
+  require index < @strips, y < @height
+  proved require every bit in 0..word_bits {
+    index * word_bits + bit < @width or not bit_at(word, bit)
+  }
+
+  claim @words == (old @words).with_item_at(index * @height + y, word)
+
+  @words[index * @height + y] = word
+  prove every strip: Size, row: Size {
+    if row < @height {
+      is_replaced = strip == index and row == y
+      stored_word(@words, @height, strip, row)
+        == if is_replaced { word } else { stored_word(old @words, @height, strip, row) }
+    }
+  } by {
+    strips_are_apart(strip, index, @height)
+  }
 }
 
 fn Grid.has_no_bits(self) -> Bool { @width == 0 or @height == 0 }
@@ -138,10 +166,10 @@ inline fn Grid.index(self, x: Size, y: Size) -> Size {
   x / word_bits * @height + y
 }
 
-inline fn Grid.strip(self, index: Size) -> edit [u64] { @words.chunk(index, @height) }
+inline fn Grid.strip(self, index: Size) -> [u64] { @words.chunk(index, @height) }
 
 // Returns `size` words from row y of a strip on, and those that their last vector may reach.
-inline fn Grid.words_from(self, strip: Size, y: Size, size: Size) -> edit [u64] {
+inline fn Grid.words_from(self, strip: Size, y: Size, size: Size) -> [u64] {
   start = strip * @height + y
   @words[start..start + size + spare_words]
 }

@@ -45,12 +45,23 @@ simd fn Grid.read_rows(edit self, bytes: [u8], row_size: Size, order: BitOrder) 
 
     transpose_words(edit tile)
     for i in 0..lanes {
-      if first + i < @strips {
-        masks = first_lanes(@height - top, @strip_mask(first + i))
-        store_masked(edit @words, (first + i) * @height + top, tile[i], masks)
-      }
+      if first + i < @strips { @set_rows(first + i, top, tile[i]) }
     }
   })
+}
+
+// Replaces eight rows of a strip, leaving out whatever is beyond the grid's edge.
+inline fn Grid.set_rows(edit self, strip: Size, top: Size, rows: Vector) {
+  proved require strip < @strips
+
+  masks = first_lanes(@height - top, @strip_mask(strip))
+  store_masked(edit @words, strip * @height + top, rows, masks)
+  prove every x in @width..@strips * word_bits, y in 0..@height {
+    not stored_bit(@words, @height, x, y)
+  } by {
+    prove not stored_bit(old @words, @height, x, y)
+    strips_are_apart(x / word_bits, strip, @height)
+  }
 }
 
 // The spare bits at the end of each row are clear.

@@ -46,6 +46,7 @@ simd fn Grid.copy_small<n>(edit self, source: Grid, from: Rect, to: Point, op: O
     bits,
     op,
   )
+  proof padding_stays_clear(old @words, @words, @width, @height)
 }
 
 // Returns a small rectangle's rows, with each bit where it will be in its word once the rectangle
@@ -88,6 +89,7 @@ simd fn Grid.copy_clipped(edit self, source: Grid, from: Rect, to: Point, op: Op
   columns = clip_transfer(from.x, to.x, from.width, source.width, @width) else return
   rows = clip_transfer(from.y, to.y, from.height, source.height, @height) else return
   Plan.new(columns, rows, source.height, @height).combine(source.words, edit @words, op)
+  proof padding_stays_clear(old @words, @words, @width, @height)
 }
 
 // Copies all of another grid, so that its top left corner lands on `at`.
@@ -116,6 +118,7 @@ pub simd fn Grid.copy_within(edit self, from: Rect, to: Point, op: Op = :replace
   columns = clip_transfer(from.x, to.x, from.width, @width, @width) else return
   rows = clip_transfer(from.y, to.y, from.height, @height, @height) else return
   Plan.new(columns, rows, @height, @height).combine_within(edit @words, op)
+  proof padding_stays_clear(old @words, @words, @width, @height)
 }
 
 // Moves every bit right by dx and down by dy. Those that leave the grid are lost, and the positions

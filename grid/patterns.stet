@@ -98,6 +98,10 @@ fn Grid.smeared(self, lines: [Line], outside: Bool, combine: fn(u64, u64) -> u64
   var smears = Smears.new(lines)
   var draft = Draft.new(@width, @height)
   for strip in 0..draft.strips() {
+    invariant draft.words.size == strip * @height
+    invariant every x in @width..strip * word_bits, y in 0..@height { not draft.is_set(x, y) }
+
+    spec before = draft.words
     source = Neighborhood {
       left: @strip_or_outside(strip - 1),
       middle: @strip_or_outside(strip),
@@ -108,6 +112,7 @@ fn Grid.smeared(self, lines: [Line], outside: Bool, combine: fn(u64, u64) -> u64
 
     smears.apply(source, edit draft.words, combine)
     draft.end_strip(strip)
+    proof strip_is_appended(before, draft.words, @height, strip)
   }
 
   draft.finish()

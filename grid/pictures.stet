@@ -36,19 +36,22 @@ simd fn Grid.read_line(edit self, y: Size, line: [u8]) -> Bool {
   require y < @height, line.size == @width
 
   for strip in 0..@width / word_bits {
-    @strip(strip)[y] = word_of(line.chunk(strip, word_bits)) else return false
+    @set_word(strip, y, word_of(line.chunk(strip, word_bits)) else return false)
   }
 
   rest = line.last_items(@width % word_bits)
   if rest.is_empty() { return true }
   var padded = [u8('.'); word_bits]
   padded[..rest.size].copy_from(rest)
-  @strip(@strips - 1)[y] = word_of(padded) else return false
+  @set_word(@strips - 1, y, word_of(padded) else return false)
   true
 }
 
 inline fn word_of(characters: [u8]) -> u64? {
   require characters.size == word_bits
+  claim if result is some(word) {
+    every x in 0..word_bits { bit_at(word, x) == (characters[x] == '#') }
+  }
 
   set = bitmask_x64(x => characters[x] == '#')
   clear = bitmask_x64(x => characters[x] == '.')

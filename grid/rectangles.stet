@@ -116,4 +116,5 @@ inline fn Grid.update(edit self, area: Rect, change: pure fn(u64) -> u64) {
   columns = clip(area.x, area.width, @width) else return
   rows = clip(area.y, area.height, @height) else return
   update_rectangle(edit @words, @height, columns, rows, change)
+  proof padding_stays_clear(old @words, @words, @width, @height)
 }

@@ -2,10 +2,9 @@
 
 import ../geometry { Interval }
 import ./vectors { lanes }
-import ./words { bit_at, word_bits }
+import ./words { bit_at, trailing_zeros_are_clear, word_bits, words_for }
 
-// These follow a grid's last strip, so that a vector can start at any of its words. They stay
-// clear.
+// These follow a grid's last strip, so that a vector can start at any of its words.
 pub const spare_words = lanes - 1
 
 pub spec fn has_strip(words: [u64], height: Int, strip: Int) -> Bool {
@@ -20,6 +19,40 @@ pub spec fn stored_word(words: [u64], height: Int, strip: Int, y: Int) -> u64 {
 // Whether the bit at (x, y) is set. Unlike `Grid.is_set`, this reads the padding too.
 pub spec fn stored_bit(words: [u64], height: Int, x: Int, y: Int) -> Bool {
   x >= 0 and bit_at(stored_word(words, height, x / word_bits, y), x % word_bits)
+}
+
+// Whether these are the words of a grid of this size, with its padding and its spare words clear.
+pub spec fn is_padded(words: [u64], width: Size, height: Size) -> Bool {
+  strips = words_for(width)
+  words.size == strips * height + spare_words
+    and (every x in width..strips * word_bits, y in 0..height {
+      not stored_bit(words, height, x, y)
+    })
+    and (every i in strips * height..words.size { words[i] == 0 })
+}
+
+// A change that leaves alone every bit past a grid's last column keeps it padded.
+pub proof fn padding_stays_clear(before: [u64], after: [u64], width: Size, height: Size) {
+  require is_padded(before, width, height), height > 0, after.size == before.size <= 1 << 48
+  require every x: Size, y: Size {
+    if x >= width and y < height {
+      stored_bit(after, height, x, y) == stored_bit(before, height, x, y)
+    }
+  }
+
+  claim is_padded(after, width, height)
+
+  // The spare words are where more strips would be.
+  prove every i in words_for(width) * height..after.size { after[i] == 0 } by {
+    (strip, y) = (i / height, i % height)
+    strips_are_apart(strip, words_for(width), height)
+    trailing_zeros_are_clear(after[i])
+    if after[i] != 0 {
+      x = strip * word_bits + after[i].trailing_zeros()
+      strips_are_apart(x / word_bits, strip, height)
+      prove stored_bit(after, height, x, y) and not stored_bit(before, height, x, y)
+    }
+  }
 }
 
 // Each strip ends before any later one starts.

@@ -147,6 +147,7 @@ inline fn straddle_words(edit words: [u64], size: Size, gap: Size, distance: Bit
 pub inline fn reverse_strip(edit words: [u64], height: Size, index: Size) {
   proved require (index + 1) * height <= words.size
   claim never panics
+  claim every i in (index + 1) * height..words.size { words[i] == (old words)[i] }
   claim every strip: Size, y: Size {
     from = if strip == index { height - 1 - y } else { y }
     if y < height {

@@ -4,7 +4,7 @@
 // strip is smeared to every reach, and each row of the pattern then picks one of those smears.
 
 import ./vectors { Vector, append, lanes, load, prefetch_distance, store, vector_of }
-import ./words { blend, word_bits }
+import ./words { blend, is_within, masked, word_bits }
 
 // How far such a pattern may go from its origin, in any direction.
 pub const max_reach = 32
@@ -49,10 +49,14 @@ pub fn Smears.new(lines: [Line]) -> Smears {
 pub inline fn Smears.apply(
   edit self,
   source: Neighborhood,
-  edit result: List<u64>,
+  edit output: List<u64>,
   combine: fn(u64, u64) -> u64,
 ) {
+  claim has_appended(old output, output, source.height, source.middle.mask)
+
   for top in 0..source.height by band_rows {
+    invariant has_appended(old output, output, top, source.middle.mask)
+
     rows = min(source.height - top, band_rows)
     match @reach {
       1 => @smear<1>(source, top, rows, combine)
@@ -63,8 +67,15 @@ pub inline fn Smears.apply(
       else => @smear<max_reach>(source, top, rows, combine)
     }
 
-    @gather(edit result, rows, source.middle.mask, combine)
+    @gather(edit output, rows, source.middle.mask, combine)
   }
+}
+
+// Whether at least `count` words were appended, and none has a bit that's outside the mask.
+pub spec fn has_appended(before: [u64], after: [u64], count: Int, mask: u64) -> Bool {
+  before.is_prefix_of(after)
+    and after.size >= before.size + count
+    and every i in before.size..after.size { is_within(after[i], mask) }
 }
 
 // The reach is a constant because a constant shift of two words is one instruction.
@@ -121,18 +132,31 @@ inline fn Strip.vector_at(self, y: Size, outside: u64) -> Vector {
 
 simd fn Smears.gather(
   self,
-  edit result: List<u64>,
+  edit output: List<u64>,
   rows: Size,
   mask: u64,
   combine: fn(u64, u64) -> u64,
 ) {
+  claim has_appended(old output, output, rows, mask)
+
   in_tiles = rows - rows % tile_rows
-  for y in 0..in_tiles by tile_rows { append(edit result, @tile<tile_rows>(y, mask, combine)) }
-  for y in in_tiles..rows by lanes { append(edit result, @tile<lanes>(y, mask, combine)) }
+  for y in 0..in_tiles by tile_rows {
+    invariant has_appended(old output, output, y, mask)
+
+    append(edit output, @tile<tile_rows>(y, mask, combine))
+  }
+
+  for y in in_tiles..rows by lanes {
+    invariant has_appended(old output, output, y, mask)
+
+    append(edit output, @tile<lanes>(y, mask, combine))
+  }
 }
 
 // Returns n rows of the band's result, from row y on.
 inline fn Smears.tile<n>(self, y: Size, mask: u64, combine: fn(u64, u64) -> u64) -> [u64; n] {
+  claim every word in result { is_within(word, mask) }
+
   var tile = [u64(0); n]
   first = @words[y + @starts[0]..y + @starts[0] + n]
   for i in 0..n { tile[i] = first[i] }
@@ -141,6 +165,6 @@ inline fn Smears.tile<n>(self, y: Size, mask: u64, combine: fn(u64, u64) -> u64)
     for i in 0..n { tile[i] = combine(tile[i], smear[i]) }
   }
 
-  for i in 0..n { tile[i] &= mask }
+  for i in 0..n { tile[i] = masked(tile[i], mask) }
   tile
 }

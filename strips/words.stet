@@ -35,6 +35,11 @@ pub fn mask_through(bit: Bit) -> u64 {
   u64.max_value() >> (word_bits - 1 - bit)
 }
 
+// Whether each of a word's set bits is set in the mask too.
+pub spec fn is_within(word: u64, mask: u64) -> Bool {
+  every bit in 0..64 { bit_at(mask, bit) or not bit_at(word, bit) }
+}
+
 pub inline fn masked(word: u64, mask: u64) -> u64 {
   claim every bit in 0..64 {
     bit_at(result, bit) == (bit_at(word, bit) and bit_at(mask, bit))
@@ -93,4 +98,9 @@ pub proof fn trailing_zeros_are_clear(word: u64) {
   spec zeros = word.trailing_zeros()
   claim if word == 0 { zeros == word_bits } else { zeros < word_bits and bit_at(word, zeros) }
   claim every bit in 0..64 { bit >= zeros or not bit_at(word, bit) }
+}
+
+pub proof fn same_bits_make_the_same_word(a: u64, b: u64) {
+  require every bit in 0..64 { bit_at(a, bit) == bit_at(b, bit) }
+  claim a == b
 }
