@@ -4,6 +4,7 @@
 
 pub module
 
+part grid/boxes
 part grid/bytes
 part grid/contacts
 part grid/copies
@@ -37,8 +38,9 @@ import ./strips/vectors {
   transpose_words, union_of, vector_bytes, vector_of,
 }
 import ./strips/words {
-  bit_at, blend, first_column, last_column, mask_from, mask_through, masked, repeated,
-  rotation_moves_bit, straddle, same_bits_make_the_same_word, with_bit, word_bits, words_for,
+  bit_at, blend, first_column, last_column, leading_zeros_are_clear, mask_from, mask_through,
+  masked, repeated, rotation_moves_bit, straddle, same_bits_make_the_same_word,
+  trailing_zeros_are_clear, with_bit, word_bits, words_for,
 }
 
 pub type Op = operations.Op

@@ -72,30 +72,15 @@ inline fn Grid.append_rows(self, area: Rect, edit words: List<u64>) {
 }
 
 // Crops to the set bits. If there are none, the result is 0 by 0.
-pub fn Grid.trimmed(self) -> Grid { @cropped(@bounding_box() else return Grid.new(0, 0)) }
+pub fn Grid.trimmed(self) -> Grid {
+  claim result == if @bounding_box() is some(box) { @cropped(box) } else { Grid.new(0, 0) }
 
-// Returns the smallest rectangle that holds every set bit, or none if no bit is set.
-pub simd fn Grid.bounding_box(self) -> Rect? {
-  first = (try first_set_word(@words, @strips * @height)) / @height
-  last = (try last_set_word(@words, @strips * @height)) / @height
-
-  // Each strip is only searched above and below the rows that are in the box so far.
-  var top = @height, end = 0
-  for strip in first..=last {
-    if first_set_word(@words_from(strip, 0, top), top) is some(y) { top = y }
-    below = @height - end
-    if last_set_word(@words_from(strip, end, below), below) is some(y) { end += y + 1 }
-    if end - top == @height { break }
+  // No set bit is lost.
+  claim every x: Int, y: Int {
+    if @is_set(x, y) {
+      @bounding_box() is some(box) and result.is_set(x - box.x, y - box.y)
+    }
   }
 
-  left = first_column(first, shadow_of(@strip(first)))
-  right = last_column(last, shadow_of(@strip(last)))
-  Rect { x: left, y: top, width: right - left + 1, height: end - top }
-}
-
-// Returns all the words, laid over each other.
-inline fn shadow_of(words: [u64]) -> u64 {
-  var union = u64(0)
-  for word in words { union |= word }
-  union
+  @cropped(@bounding_box() else return Grid.new(0, 0))
 }

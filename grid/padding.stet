@@ -41,6 +41,17 @@ proof fn word_has_its_columns(grid: Grid, strip: Size, y: Size) {
   }
 }
 
+proof fn set_word_has_a_bit(grid: Grid, strip: Size, y: Size) {
+  spec word = stored_word(grid.words, grid.height, strip, y)
+
+  require strip < grid.strips, y < grid.height, word != 0
+
+  claim word.trailing_zeros() < word_bits and grid.is_set(first_column(strip, word), y)
+
+  word_has_its_columns(grid, strip, y)
+  trailing_zeros_are_clear(word)
+}
+
 proof fn index_is_in_a_strip(grid: Grid, index: Size) {
   require index < grid.strips * grid.height
   claim grid.height > 0 and index / grid.height < grid.strips

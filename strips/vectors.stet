@@ -122,13 +122,29 @@ pub inline fn find_set_word(size: Size, words_from: fn(Int) -> Vector) -> Int? {
 
 // Like `find_set_word`, for words in memory that have spare ones after them.
 pub inline fn first_set_word(words: [u64], size: Size) -> Int? {
-  find_set_word(size, at => load(words, at))
+  proved require size + lanes - 1 <= words.size
+  claim never panics
+  claim if result is some(first) { 0 <= first < size and words[first] != 0 }
+  claim every i in 0..(result else size) { words[i] == 0 }
+
+  find_set_word(size, at => {
+    invariant every i in 0..min(at, size) { words[i] == 0 }
+
+    load(words, at)
+  })
 }
 
 pub inline fn last_set_word(words: [u64], size: Size) -> Int? {
+  proved require size + lanes - 1 <= words.size
+  claim never panics
+  claim if result is some(last) { 0 <= last < size and words[last] != 0 }
+  claim every i in (result else -1) + 1..size { words[i] == 0 }
+
   for i in reverse 0..size.ceil_div(lanes) {
-    found = set_lanes(load_first(words, i * lanes, size - i * lanes))
-    if found != 0 { return i * lanes + found.bit_width() - 1 }
+    invariant every later in i * lanes..size { words[later] == 0 }
+
+    at = i * lanes
+    if last_set_lane(load_first(words, at, size - at)) is some(lane) { return at + lane }
   }
 
   none
@@ -140,6 +156,14 @@ inline fn first_set_lane(vector: Vector) -> Int? {
 
   found = set_lanes(vector)
   if found == 0 { none } else { found.trailing_zeros() }
+}
+
+inline fn last_set_lane(vector: Vector) -> Int? {
+  claim if result is some(lane) { 0 <= lane < lanes and vector[lane] != 0 }
+  claim every lane in 0..lanes { lane <= (result else -1) or vector[lane] == 0 }
+
+  found = set_lanes(vector)
+  if found == 0 { none } else { found.bit_width() - 1 }
 }
 
 // Returns a bit for each lane, which is set unless the lane is clear.

@@ -100,6 +100,11 @@ pub proof fn trailing_zeros_are_clear(word: u64) {
   claim every bit in 0..64 { bit >= zeros or not bit_at(word, bit) }
 }
 
+pub proof fn leading_zeros_are_clear(word: u64) {
+  claim word == 0 or bit_at(word, word.bit_width() - 1)
+  claim every bit in 0..64 { bit < word.bit_width() or not bit_at(word, bit) }
+}
+
 pub proof fn same_bits_make_the_same_word(a: u64, b: u64) {
   require every bit in 0..64 { bit_at(a, bit) == bit_at(b, bit) }
   claim a == b
