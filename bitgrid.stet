@@ -8,12 +8,14 @@ part grid/boxes
 part grid/bytes
 part grid/contacts
 part grid/copies
+part grid/counts
 part grid/crops
 part grid/drafts
 part grid/flips
 part grid/padding
 part grid/patterns
 part grid/pictures
+part grid/proofs/counts
 part grid/rectangles
 part grid/transposition
 
@@ -39,7 +41,7 @@ import ./strips/vectors {
 }
 import ./strips/words {
   bit_at, blend, first_column, last_column, leading_zeros_are_clear, mask_from, mask_through,
-  masked, repeated, rotation_moves_bit, straddle, same_bits_make_the_same_word,
+  masked, ones, ones_below, repeated, rotation_moves_bit, straddle, same_bits_make_the_same_word,
   trailing_zeros_are_clear, with_bit, word_bits, words_for,
 }
 

@@ -1,69 +1,6 @@
-// Counting, filling and inverting a rectangle. Each ignores the part that's outside the grid.
+// Filling and inverting a rectangle. Each ignores the part that's outside the grid.
 
 part of bitgrid
-
-// Counts the set bits.
-pub fn Grid.count(self) -> Int { @count_in(@bounds()) }
-
-// Counts the set bits in a rectangle.
-pub simd fn Grid.count_in(self, area: Rect) -> Int {
-  span = Span.of(clip(area.x, area.width, @width) else return 0)
-  rows = clip(area.y, area.height, @height) else return 0
-  match span.last - span.first {
-    0 => @count_strips<1>(span, rows)
-    1 => @count_strips<2>(span, rows)
-    2 => @count_strips<3>(span, rows)
-    3 => @count_strips<4>(span, rows)
-    else => @count_groups(span, rows)
-  }
-}
-
-// Counts in a span of n strips with one loop, since the end of each short loop is mispredicted.
-inline fn Grid.count_strips<n>(self, span: Span, rows: Interval) -> Int {
-  require span.first + n <= @strips, rows.end <= @height
-
-  words = @words_from(span.first, 0, n * @height)
-  var totals = [0; lanes]
-
-  // Starting at a multiple of eight rows keeps the loads aligned, if the grid's height is one too.
-  for block in rows.start / lanes..(rows.end + lanes - 1) / lanes {
-    // This spares the sums their overflow guards.
-    invariant every lane in 0..lanes { 0 <= totals[lane] <= n * word_bits * block }
-
-    var counts = [0; lanes]
-    for i in 0..n {
-      mask = if i == 0 { span.first_mask } else { span.last_mask | repeated(i < n - 1) }
-      bits = load(words, i * @height + block * lanes)
-      for lane in 0..lanes { counts[lane] += (bits[lane] & mask).count_ones() }
-    }
-
-    // A row above the rectangle wraps to a huge number, so one comparison tests both edges.
-    row = block * lanes - rows.start
-    for lane in 0..lanes {
-      totals[lane] += if u64.wrap(row + lane) < u64(rows.size()) { counts[lane] } else { 0 }
-    }
-  }
-
-  var total = 0
-  for lane in 0..lanes { total += totals[lane] }
-  total
-}
-
-simd fn Grid.count_groups(self, span: Span, rows: Interval) -> Int {
-  var totals = [0; lanes]
-  count = span.group_count(rows.size() == @height)
-  for i in 0..count {
-    group = span.group(i, count)
-    size = group.strips * rows.size()
-    words = @words_from(group.first, rows.start, size)
-    each_vector(size, group.mask, (at, masks) => {
-      bits = load(words, at)
-      for lane in 0..lanes { totals[lane] += (bits[lane] & masks[lane]).count_ones() }
-    })
-  }
-
-  totals.sum()
-}
 
 // Sets every bit in a rectangle, or clears them if `value` is false.
 pub simd fn Grid.fill(edit self, area: Rect, value: Bool = true) {

@@ -48,6 +48,33 @@ pub inline fn masked(word: u64, mask: u64) -> u64 {
   word & mask
 }
 
+// Counts a word's set bits that are under the mask.
+pub inline fn ones(word: u64, mask: u64) -> Int {
+  claim result == ones_below(masked(word, mask), word_bits)
+  claim 0 <= result <= if mask == 0 { 0 } else { word_bits }
+
+  proof count_ones_counts_each_bit(masked(word, mask), word_bits)
+  masked(word, mask).count_ones()
+}
+
+// Counts the set bits before bit `end`, one at a time.
+pub spec fn ones_below(word: u64, end: Int) -> Int {
+  if 0 < end <= word_bits { ones_below(word, end - 1) + Int(bit_at(word, end - 1)) } else { 0 }
+}
+
+proof fn count_ones_counts_each_bit(word: u64, end: Int) {
+  require 0 <= end <= word_bits
+  claim word.count_ones()
+    == ones_below(word, end) + if end < word_bits { (word >> end).count_ones() } else { 0 }
+
+  if end > 0 {
+    count_ones_counts_each_bit(word, end - 1)
+    rest = word >> (end - 1)
+    prove rest.count_ones() == (rest >> 1).count_ones() + Int(rest & 1 == 1)
+    prove rest >> 1 == if end < word_bits { word >> end } else { 0 }
+  }
+}
+
 // Returns the bits of `inside` where the mask is set, and those of `outside` elsewhere.
 pub fn blend(outside: u64, inside: u64, mask: u64) -> u64 {
   claim every bit in 0..64 {
