@@ -4,6 +4,7 @@ part of bitgrid
 
 // Counts the set bits.
 pub fn Grid.count(self) -> Int {
+  claim never panics
   claim result == range_list(0, @height).sum(y => range_list(0, @width).count(x => @is_set(x, y)))
 
   @count_in(@bounds())
@@ -11,6 +12,7 @@ pub fn Grid.count(self) -> Int {
 
 // Counts the set bits in a rectangle, ignoring the part that's outside the grid.
 pub simd fn Grid.count_in(self, area: Rect) -> Int {
+  claim never panics
   claim result == @plain_count(area)
 
   columns = clip(area.x, area.width, @width) else return 0
@@ -35,6 +37,7 @@ spec fn Grid.plain_count(self, area: Rect) -> Int {
 inline fn Grid.count_strips<n>(self, span: Span, rows: Interval) -> Int {
   require span.first + n <= @strips, rows.end <= @height
   proved require span.last == span.first + n - 1, n > 1 or span.first_mask == span.last_mask
+  claim never panics
   claim result == @ones_in_rows(span, span.first + n, rows.start, rows.end)
 
   words = @words_from(span.first, 0, n * @height)
@@ -105,15 +108,21 @@ inline fn add_ones(edit counts: [Int; lanes], bits: Vector, masks: Vector) {
 
 simd fn Grid.count_groups(self, span: Span, rows: Interval) -> Int {
   proved require span.last < @strips, rows.end <= @height
+  claim never panics
   claim result == @ones_in_rows(span, span.last + 1, rows.start, rows.end)
 
   var totals = [0; lanes]
   count = span.group_count(rows.size() == @height)
   for i in 0..count {
+    invariant every total in totals {
+      0 <= total <= span.group_start(i, count) * @height * word_bits
+    }
+
     invariant totals.sum() == @ones_in_rows(span, span.group_start(i, count), rows.start, rows.end)
 
     group = span.group(i, count)
     size = group.strips * rows.size()
+    prove group.first * @height + rows.start + size <= span.group_start(i + 1, count) * @height
     count_run(edit totals, @words, group.first * @height + rows.start, size, group.mask)
     proof group_adds_its_words(self, span, rows, group.first, group.strips, group.mask)
   }
@@ -123,11 +132,16 @@ simd fn Grid.count_groups(self, span: Span, rows: Interval) -> Int {
 
 // Adds the set bits under the mask in `size` words to the totals, each word to that of its lane.
 inline fn count_run(edit totals: [Int; lanes], words: [u64], start: Size, size: Size, mask: u64) {
+  proved require size > 0, start + size + spare_words <= words.size
+  proved require every total in totals { 0 <= total <= start * word_bits }
+  claim never panics
+  claim every total in totals { 0 <= total <= (start + size) * word_bits }
   claim totals.sum() == (old totals).sum() + ones_in_run(words, start, start + size, mask)
 
   run = words[start..start + size + spare_words]
   each_vector(size, mask, (at, masks) => {
     invariant at % lanes == 0
+    invariant every total in totals { 0 <= total <= (start + at / lanes) * word_bits }
     invariant totals.sum()
       == (old totals).sum() + ones_in_run(words, start, start + min(at, size), mask)
 

@@ -5,6 +5,7 @@ part of bitgrid
 // Returns a grid of the rectangle's size with the bits that it covers. Any part of it that's
 // outside this grid comes out clear, so this can also add a margin.
 pub fn Grid.cropped(self, area: Rect) -> Grid {
+  claim never panics
   claim result.width == area.width and result.height == area.height
   claim every x in 0..area.width, y in 0..area.height {
     is_inside = @bounds().has(area.x + x, area.y + y)
@@ -19,6 +20,7 @@ pub fn Grid.cropped(self, area: Rect) -> Grid {
 
 simd fn Grid.piece(self, area: Rect) -> Grid {
   require @encloses(area)
+  claim never panics
   claim result.width == area.width and result.height == area.height
   claim every x in 0..area.width, y in 0..area.height {
     result.is_set(x, y) == @is_set(area.x + x, area.y + y)
@@ -73,6 +75,7 @@ inline fn Grid.append_rows(self, area: Rect, edit words: List<u64>) {
 
 // Crops to the set bits. If there are none, the result is 0 by 0.
 pub fn Grid.trimmed(self) -> Grid {
+  claim never panics
   claim result == if @bounding_box() is some(box) { @cropped(box) } else { Grid.new(0, 0) }
 
   // No set bit is lost.

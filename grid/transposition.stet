@@ -4,6 +4,7 @@ part of bitgrid
 
 // Returns a grid whose rows are this one's columns, so that the bit at (x, y) goes to (y, x).
 pub simd fn Grid.transposed(self) -> Grid {
+  claim never panics
   claim result.width == @height and result.height == @width
   claim every x in 0..@width, y in 0..@height { result.is_set(y, x) == @is_set(x, y) }
 
