@@ -56,6 +56,14 @@ fn check_patterns(noise: Grid) {
   })
 }
 
+// About one bit in 500 is set, so that the discs cover a third of the grid.
+fn check_discs(noise: Grid) {
+  dots = noise.shrunk(Pattern.square(1))
+  check_spots(dots.grown(Pattern.disc(8)), "grown by a disc", (x, y) => {
+    any dy in -8..=8, dx in -8..=8 { dx * dx + dy * dy <= 64 and dots.is_set(x + dx, y + dy) }
+  })
+}
+
 // The only contact is in the last position that a search reaches.
 fn check_searches(noise: Grid) {
   var opposite = copy noise
@@ -79,5 +87,6 @@ fn main() {
   check_copies(noise)
   check_mirrors(noise)
   check_patterns(noise)
+  check_discs(noise)
   check_searches(noise)
 }

@@ -184,7 +184,7 @@ test "a square, a diamond or a disc of any radius is stamped whole, across strip
 
 test "no seam shows when a large square, diamond or disc takes several bands" {
   var rng = random.new(6)
-  (figure, radius) = (each(Figure.all), each(8, 17, 32))
+  (figure, radius) = (each(Figure.all), each(8, 17, 32, 33))
   var dots = noise(edit rng, 140, 587, 0.2 / F64(radius * radius))
   for (x, y) in [(35, 255), (104, 256), (104, 511), (35, 512)] { dots.set(x, y) }
   expect_stamped_results(dots, figure, radius)
