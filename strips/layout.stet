@@ -7,8 +7,9 @@ import ./words { bit_at, trailing_zeros_are_clear, word_bits, words_for }
 // These follow a grid's last strip, so that a vector can start at any of its words.
 pub const spare_words = lanes - 1
 
-pub spec fn has_strip(words: [u64], height: Int, strip: Int) -> Bool {
-  (strip + 1) * height + spare_words <= words.size
+// Whether the words have this strip, and spare ones after it.
+pub fn has_strip(words: [u64], height: Size, strip: Int) -> Bool {
+  (i128(strip) + 1) * height + spare_words <= words.size
 }
 
 // Returns the word for row y of a strip. Past the last strip, that's a spare word or else 0.

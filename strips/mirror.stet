@@ -7,7 +7,7 @@ import ./words { Bit, bit_at, repeated, shifts_move_bit, straddle, word_bits, wo
 // Swaps left and right. The rows are reversed whole, which brings their padding to the front, and
 // then move left by as much.
 pub inline fn mirror_rows(edit words: [u64], width: Size, height: Size) {
-  proved require width > 0, height > 0, words.size == words_for(width) * height + spare_words
+  require width > 0, height > 0, words.size == words_for(width) * height + spare_words
   claim never panics
   claim every x in 0..words_for(width) * word_bits, y in 0..height {
     stored_bit(words, height, x, y) == stored_bit(old words, height, width - 1 - x, y)
@@ -145,7 +145,7 @@ inline fn straddle_words(edit words: [u64], size: Size, gap: Size, distance: Bit
 
 // Swaps the top and bottom of one strip.
 pub inline fn reverse_strip(edit words: [u64], height: Size, index: Size) {
-  proved require (index + 1) * height <= words.size
+  require (index + 1) * height <= words.size
   claim never panics
   claim every i in (index + 1) * height..words.size { words[i] == (old words)[i] }
   claim every strip: Size, y: Size {

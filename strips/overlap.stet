@@ -9,8 +9,8 @@ import ./words {
 pub data Overlap { words: [u64], left: [u64], right: [u64], shift: Bit, mask: u64 }
 
 // Whether the words have this many rows, and spare ones after them.
-pub spec fn Overlap.has_rows(self, rows: Int) -> Bool {
-  min(@words.size, min(@left.size, @right.size)) >= rows + spare_words
+pub fn Overlap.has_rows(self, rows: Int) -> Bool {
+  rows <= @words.size - spare_words and @left.size == @words.size and @right.size == @words.size
 }
 
 // Whether a bit of a row's word is set, and lies on a set bit that counts.
@@ -26,7 +26,7 @@ pub spec fn Overlap.has_contact(self, row: Int) -> Bool {
 
 // Returns how far below `top` the first row with a contact is, if that's less than `rows`.
 pub inline fn Overlap.first_row(self, top: Size, rows: Size) -> Int? {
-  proved require @has_rows(top + rows)
+  require @has_rows(top + rows)
   claim never panics
   claim if result is some(row) { 0 <= row < rows and @has_contact(top + row) }
   claim every y in top..top + (result else rows) { not @has_contact(y) }
@@ -40,7 +40,7 @@ pub inline fn Overlap.first_row(self, top: Size, rows: Size) -> Int? {
 
 // Returns the first row in which either strip has a contact.
 pub inline fn Overlap.first_row_with(self, other: Overlap, rows: Size) -> Int? {
-  proved require @has_rows(rows), other.has_rows(rows)
+  require @has_rows(rows), other.has_rows(rows)
   claim never panics
   claim if result is some(y) { 0 <= y < rows and (@has_contact(y) or other.has_contact(y)) }
   claim every y in 0..(result else rows) { not @has_contact(y) and not other.has_contact(y) }
@@ -54,7 +54,7 @@ pub inline fn Overlap.first_row_with(self, other: Overlap, rows: Size) -> Int? {
 
 // Returns the first bit of a row's word that's a contact, or 64 if none is.
 pub inline fn Overlap.first_bit(self, row: Size) -> Int {
-  proved require @has_rows(row + 1)
+  require @has_rows(row + 1)
   claim never panics
   claim 0 <= result <= word_bits and (result == word_bits or @is_contact(row, result))
   claim every bit in 0..result { not @is_contact(row, bit) }

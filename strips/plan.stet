@@ -29,7 +29,7 @@ pub inline fn Plan.new(
   source_height: Size,
   height: Size,
 ) -> Plan {
-  proved require rows.from + rows.to.size() <= source_height, rows.to.end <= height
+  require rows.from + rows.to.size() <= source_height, rows.to.end <= height
 
   alignment = Alignment.of(columns)
   count = alignment.span.group_count(rows.to.size() == max(source_height, height))
@@ -37,10 +37,9 @@ pub inline fn Plan.new(
 }
 
 // Whether the source and the destination have every strip that the copy reaches.
-pub spec fn Plan.fits(self, source: [u64], words: [u64]) -> Bool {
-  last = @columns.to.end - 1
-  has_strip(source, @source_height, @columns.source_of(last) / word_bits)
-    and has_strip(words, @height, last / word_bits)
+pub fn Plan.fits(self, source: [u64], words: [u64]) -> Bool {
+  has_strip(source, @source_height, (@columns.from + @columns.to.size() - 1) / word_bits)
+    and has_strip(words, @height, (@columns.to.end - 1) / word_bits)
 }
 
 // Whether `after` is `before` with the copy made, and with every other bit as it was.
@@ -62,7 +61,7 @@ pub spec fn Plan.has_copied(self, source: [u64], before: [u64], after: [u64], op
 }
 
 pub inline fn Plan.combine(self, source: [u64], edit words: [u64], op: Op) {
-  proved require @fits(source, words)
+  require @fits(source, words)
   claim never panics
   claim @has_copied(source, old words, words, op)
 
@@ -92,7 +91,7 @@ pub inline fn Plan.combine(self, source: [u64], edit words: [u64], op: Op) {
 
 // Like `combine`, with the source in the same words.
 pub inline fn Plan.combine_within(self, edit words: [u64], op: Op) {
-  proved require @source_height == @height, @fits(words, words)
+  require @source_height == @height, @fits(words, words)
   claim never panics
   claim @has_copied(old words, old words, words, op)
 

@@ -19,7 +19,7 @@ pub inline fn rotated_rows<n>(
   in_left: u64,
   distance: Int,
 ) -> [Vector; n] {
-  proved require max(left, right) + n * lanes <= words.size
+  require max(left, right) + n * lanes <= words.size
   claim every y in 0..n * lanes {
     row_of(result, y) == rotated_row(words[left + y], words[right + y], in_left, distance)
   }
@@ -49,6 +49,7 @@ pub proof fn rotated_row_has_bit(
   from: Bit,
   to: Bit,
 ) {
+  require Int.min_value() <= distance <= Int.max_value()
   require (from + distance).floor_mod(word_bits) == to
   claim bit_at(rotated_row(left, right, mask_from(start), distance), to)
     == bit_at(if from >= start { left } else { right }, from)
@@ -65,9 +66,9 @@ pub inline fn combine_rows<n>(
   bits: [Vector; n],
   op: Op,
 ) {
-  proved require 0 < area.width <= word_bits, (n - 1) * lanes < area.height <= n * lanes
-  proved require area.x >= 0, has_strip(words, height, (area.x + area.width - 1) / word_bits)
-  proved require 0 <= area.y <= height - area.height, at == area.x / word_bits * height + area.y
+  require 0 < area.width <= word_bits, (n - 1) * lanes < area.height <= n * lanes
+  require area.x >= 0, has_strip(words, height, (area.x + area.width - 1) / word_bits)
+  require 0 <= area.y <= height - area.height, at == area.x / word_bits * height + area.y
   claim never panics
   claim every x: Size, y: Size {
     if y < height {

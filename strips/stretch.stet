@@ -65,21 +65,24 @@ pub inline fn Stretch.combine(self, source: [u64], edit words: [u64], op: WordOp
 
 // Like `combine`, with the source in the same words.
 pub inline fn Stretch.combine_within(self, edit words: [u64], op: WordOp, is_backward: Bool) {
+  spec is_safe =
+    @reads_before_writing(@left, is_backward) and @reads_before_writing(@right, is_backward)
   require @left <= @right, max(@right, @to) + @size + lanes - 1 <= words.size
-  proved require @reads_before_writing(@left, is_backward),
-    @reads_before_writing(@right, is_backward)
-  claim @has_written(0, @size, old words, old words, words, op)
+  claim if is_safe { @has_written(0, @size, old words, old words, words, op) }
 
   if is_backward {
     each_vector_backward(@size, @mask, (at, masks) => {
-      invariant @has_written(at + lanes, @size, old words, old words, words, op)
+      invariant if is_safe {
+        @has_written(at + lanes, @size, old words, old words, words, op)
+      }
 
       @prefetch(words, at - prefetch_distance)
       combine_vector(edit words, @to + at, @bits(words, at), masks, op)
     })
   } else {
     each_vector(@size, @mask, (at, masks) => {
-      invariant at % lanes == 0 and @has_written(0, at, old words, old words, words, op)
+      invariant at % lanes == 0
+      invariant if is_safe { @has_written(0, at, old words, old words, words, op) }
 
       @prefetch(words, at + prefetch_distance)
       combine_vector(edit words, @to + at, @bits(words, at), masks, op)

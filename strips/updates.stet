@@ -14,7 +14,7 @@ pub inline fn update_rectangle(
   rows: Interval,
   change: pure fn(u64) -> u64,
 ) {
-  proved require rows.end <= height, has_strip(words, height, (columns.end - 1) / word_bits)
+  require rows.end <= height, has_strip(words, height, (columns.end - 1) / word_bits)
   claim never panics
   claim every x: Size, y: Size {
     if y < height {

@@ -122,7 +122,7 @@ pub inline fn find_set_word(size: Size, words_from: fn(Int) -> Vector) -> Int? {
 
 // Like `find_set_word`, for words in memory that have spare ones after them.
 pub inline fn first_set_word(words: [u64], size: Size) -> Int? {
-  proved require size + lanes - 1 <= words.size
+  require size + lanes - 1 <= words.size
   claim never panics
   claim if result is some(first) { 0 <= first < size and words[first] != 0 }
   claim every i in 0..(result else size) { words[i] == 0 }
@@ -135,7 +135,7 @@ pub inline fn first_set_word(words: [u64], size: Size) -> Int? {
 }
 
 pub inline fn last_set_word(words: [u64], size: Size) -> Int? {
-  proved require size + lanes - 1 <= words.size
+  require size + lanes - 1 <= words.size
   claim never panics
   claim if result is some(last) { 0 <= last < size and words[last] != 0 }
   claim every i in (result else -1) + 1..size { words[i] == 0 }

@@ -110,6 +110,7 @@ pub fn first_column(index: Size, word: u64) -> Int { index * word_bits + word.tr
 pub fn last_column(index: Size, word: u64) -> Int { index * word_bits + word.bit_width() - 1 }
 
 pub proof fn rotation_moves_bit(word: u64, distance: Int, from: Bit, to: Bit) {
+  require Int.min_value() <= distance <= Int.max_value()
   require (from + distance).floor_mod(word_bits) == to
   claim bit_at(word.rotate_left(distance), to) == bit_at(word, from)
   claim bit_at(word.rotate_right(distance), from) == bit_at(word, to)

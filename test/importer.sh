@@ -1,0 +1,21 @@
+#!/bin/sh
+# A program that adds this package shouldn't have to prove any of it again. A `proved require` on a
+# `pub` function, even in strips/, would make every such program do that.
+set -eu
+
+package=$PWD
+program=$(mktemp -d)
+trap 'rm -rf "$program"' EXIT
+
+cd "$program"
+stet new user tool empty
+cd user
+stet add "$package" local/bitgrid
+rm -f src/main.tests
+sed 's|^import bitgrid|import local/bitgrid|' "$package/test/large.stet" > src/main.stet
+
+stet prove -v > ../report 2>&1 || { cat ../report; exit 1; }
+if grep '^deps/.*: proved' ../report; then
+  echo "The program had to prove those claims of the package."
+  exit 1
+fi
