@@ -47,8 +47,8 @@ inline fn update_group(
   rows: Interval,
   change: pure fn(u64) -> u64,
 ) {
-  proved require group.strips == 1 or (group.strips > 1 and rows.size() == height)
-  proved require rows.end <= height, has_strip(words, height, group.first + group.strips - 1)
+  require group.strips == 1 or (group.strips > 1 and rows.size() == height)
+  require rows.end <= height, has_strip(words, height, group.first + group.strips - 1)
   claim never panics
   claim every strip: Size, y: Size {
     if y < height {
