@@ -20,12 +20,11 @@ part grid/rectangles
 part grid/transposition
 
 import masks { bitmask_x64 }
-import ./geometry { Interval, Transfer, clip, clip_transfer }
+import ./geometry { Interval, clip, clip_transfer }
 import ./operations
 import ./strips/blocks { Block, transpose_block }
 import ./strips/layout {
-  is_padded, padding_stays_clear, spare_words, stored_bit, stored_word, strip_is_appended,
-  strips_are_apart,
+  is_padded, padding_stays_clear, spare_words, stored_bit, stored_word, strips_are_apart,
 }
 import ./strips/mirror { mirror_rows, reverse_strip }
 import ./strips/overlap { Overlap }
@@ -35,14 +34,14 @@ import ./strips/smears { Line, Neighborhood, Smears, Strip, max_reach }
 import ./strips/span { Span }
 import ./strips/updates { update_rectangle }
 import ./strips/vectors {
-  Vector, append, each_vector, find_set_word, first_lanes, first_set_word, lanes, last_set_word,
-  load, load_bytes, load_first, prefetch_distance, row_of, store, store_bytes, store_masked,
-  transpose_words, union_of, vector_bytes, vector_of,
+  Vector, append, each_vector, first_lanes, first_set_word, lanes, last_set_word, load, load_bytes,
+  load_first, prefetch_distance, row_of, store, store_bytes, store_masked, transpose_words,
+  vector_bytes, vector_of,
 }
 import ./strips/words {
-  bit_at, blend, first_column, last_column, leading_zeros_are_clear, mask_from, mask_through,
-  masked, ones, ones_below, repeated, rotation_moves_bit, straddle, same_bits_make_the_same_word,
-  trailing_zeros_are_clear, with_bit, word_bits, words_for,
+  bit_at, first_column, last_column, leading_zeros_are_clear, mask_from, mask_through, masked, ones,
+  ones_below, repeated, rotation_moves_bit, straddle, same_bits_make_the_same_word, with_bit,
+  word_bits, words_for,
 }
 
 pub type Op = operations.Op
@@ -144,15 +143,6 @@ inline fn Grid.set_word(edit self, index: Size, y: Size, word: u64) {
   claim @words == (old @words).with_item_at(index * @height + y, word)
 
   @words[index * @height + y] = word
-  prove every strip: Size, row: Size {
-    if row < @height {
-      is_replaced = strip == index and row == y
-      stored_word(@words, @height, strip, row)
-        == if is_replaced { word } else { stored_word(old @words, @height, strip, row) }
-    }
-  } by {
-    strips_are_apart(strip, index, @height)
-  }
 }
 
 fn Grid.has_no_bits(self) -> Bool { @width == 0 or @height == 0 }

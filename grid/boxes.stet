@@ -46,16 +46,10 @@ inline fn Grid.used_strips(self) -> Interval? {
   first = try first_set_word(@words, @strips * @height)
   last = try last_set_word(@words, @strips * @height)
   proof {
-    index_is_in_a_strip(self, first)
-    index_is_in_a_strip(self, last)
     set_word_has_a_bit(self, first / @height, first % @height)
     set_word_has_a_bit(self, last / @height, last % @height)
     prove every x: Int, y: Int {
       if @is_set(x, y) { first / @height <= x / word_bits <= last / @height }
-    } by {
-      prove first <= @index(x, y) <= last
-      strips_are_apart(x / word_bits, first / @height, @height)
-      strips_are_apart(x / word_bits, last / @height, @height)
     }
   }
 
@@ -123,9 +117,7 @@ inline fn Grid.first_used_column(self, strip: Size) -> Int {
     if @is_set(x, y) and x / word_bits == strip { x >= result }
   }
 
-  shadow = @shadow(strip)
-  proof trailing_zeros_are_clear(shadow)
-  first_column(strip, shadow)
+  first_column(strip, @shadow(strip))
 }
 
 inline fn Grid.last_used_column(self, strip: Size) -> Int {
@@ -153,19 +145,11 @@ inline fn Grid.shadow(self, strip: Size) -> u64 {
 
   var union = u64(0)
   for row, word in @strip(strip) {
-    invariant every bit in 0..word_bits {
-      if bit_at(union, bit) { @uses_column(strip * word_bits + bit) }
-    }
-
     invariant every x: Int, y: Int {
       if @is_set(x, y) and x / word_bits == strip and y < row { bit_at(union, x % word_bits) }
     }
 
     proof word_has_its_columns(self, strip, row)
-    prove every bit in 0..64 {
-      bit_at(union | word, bit) == (bit_at(union, bit) or bit_at(word, bit))
-    }
-
     union |= word
   }
 

@@ -58,9 +58,6 @@ inline fn Grid.set_rows(edit self, strip: Size, top: Size, rows: Vector) {
   store_masked(edit @words, strip * @height + top, rows, masks)
   prove every x in @width..@strips * word_bits, y in 0..@height {
     not stored_bit(@words, @height, x, y)
-  } by {
-    prove not stored_bit(old @words, @height, x, y)
-    strips_are_apart(x / word_bits, strip, @height)
   }
 }
 

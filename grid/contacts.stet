@@ -23,6 +23,7 @@ pub inline fn Grid.first_contact(self, other: Grid, at: Point) -> Point? {
   Point { x: found.x + max(at.x, 0), y: found.y + max(at.y, 0) }
 }
 
+// Whether a set bit of the other grid lies on this one's at (x, y).
 spec fn Grid.is_contact(self, other: Grid, at: Point, x: Int, y: Int) -> Bool {
   other.bounds().has(x - at.x, y - at.y)
     and @bounds().has(x, y)
@@ -129,6 +130,7 @@ simd fn Layers.search_by_bands(self, any_will_do: Bool) -> Point? {
 
   var top = 0
   while top < @height() {
+    // Nothing touches above this band, so its first contact is the first of all.
     invariant @is_clear(@width(), top)
 
     end = min(4 * top + lanes, @height())
@@ -193,19 +195,12 @@ inline fn Layers.overlap(self, x: Size) -> Overlap {
     overlap.is_contact(y, bit) == @is_contact(x + bit, y)
   } by {
     under = @at.x + x + bit
-    prove (bit + overlap.shift) % word_bits == under % word_bits
     rotation_moves_bit(
       mask_through(min(@width() - x, word_bits) - 1),
       @at.x,
       bit,
       under % word_bits,
     )
-    prove bit_at(overlap.mask, under % word_bits) == (x + bit < @width())
-    if x + bit < @width() {
-      word_under = if bit + overlap.shift < word_bits { overlap.left[y] } else { overlap.right[y] }
-      prove bit_at(overlap.words[y], bit) == @over.is_set(x + bit, y + max(-@at.y, 0))
-      prove bit_at(word_under, under % word_bits) == @under.is_set(under, y + max(@at.y, 0))
-    }
   }
 
   overlap

@@ -46,7 +46,6 @@ simd fn Grid.copy_small<n>(edit self, source: Grid, from: Rect, to: Point, op: O
     bits,
     op,
   )
-  proof padding_stays_clear(old @words, @words, @width, @height)
 }
 
 // Returns a small rectangle's rows, with each bit where it will be in its word once the rectangle
@@ -75,8 +74,6 @@ inline fn Grid.small_rows<n>(self, from: Rect, to: Size) -> [Vector; n] {
       column % word_bits,
       x % word_bits,
     )
-    strips_are_apart(column / word_bits, from.x / word_bits, @height)
-    strips_are_apart(column / word_bits, (from.x + from.width - 1) / word_bits, @height)
   }
 
   rows

@@ -33,14 +33,12 @@ simd fn Grid.piece(self, area: Rect) -> Grid {
       draft.is_set(x, y) == (x < area.width and @is_set(area.x + x, area.y + y))
     }
 
-    spec before = draft.words
     x = strip * word_bits
     @append_rows(
       Rect { ..area, x: area.x + x, width: min(area.width - x, word_bits) },
       edit draft.words,
     )
     draft.end_strip(strip)
-    proof strip_is_appended(before, draft.words, area.height, strip)
   }
 
   draft.finish()

@@ -25,14 +25,7 @@ inline fn Draft.finish(take self) -> Grid {
   claim result.width == @width and result.height == @height
   claim every x in 0..@width, y in 0..@height { result.is_set(x, y) == @is_set(x, y) }
 
-  spec made = @words
   @words.grow_by(spare_words, 0)
-  prove every x in 0..words_for(@width) * word_bits, y in 0..@height {
-    stored_bit(@words, @height, x, y) == stored_bit(made, @height, x, y)
-  } by {
-    strips_are_apart(x / word_bits, words_for(@width), @height)
-  }
-
   Grid { width: @width, height: @height, strips: words_for(@width), words: take @words }
 }
 

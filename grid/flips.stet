@@ -21,7 +21,6 @@ pub simd fn Grid.flip_vertical(edit self) {
 
   if @height < 2 { return }
   for done in 0..@strips {
-    invariant every i in @strips * @height..@words.size { @words[i] == 0 }
     invariant every strip: Size, y: Size {
       from = if strip < done { @height - 1 - y } else { y }
       if y < @height {

@@ -11,7 +11,6 @@ pub proof fn only_bits_affect_equality(a: Grid, b: Grid) {
       (strip, y) = (i / a.height, i % a.height)
       index_is_in_a_strip(a, i)
       word_has_its_columns(a, strip, y)
-      word_has_its_columns(b, strip, y)
       same_bits_make_the_same_word(a.words[i], b.words[i])
     }
   }
@@ -22,6 +21,7 @@ pub proof fn only_bits_affect_counts(a: Grid, b: Grid, area: Rect) {
   require a.looks_like(b)
   claim a.count() == b.count() and a.count_in(area) == b.count_in(area)
 
+  // They're equal, so no call can tell them apart.
   only_bits_affect_equality(a, b)
 }
 
@@ -35,9 +35,6 @@ proof fn word_has_its_columns(grid: Grid, strip: Size, y: Size) {
   claim every bit in 0..word_bits {
     bit_at(stored_word(grid.words, grid.height, strip, y), bit)
       == grid.is_set(strip * word_bits + bit, y)
-  } by {
-    x = strip * word_bits + bit
-    prove grid.is_set(x, y) == stored_bit(grid.words, grid.height, x, y)
   }
 }
 
@@ -47,9 +44,6 @@ proof fn set_word_has_a_bit(grid: Grid, strip: Size, y: Size) {
   require strip < grid.strips, y < grid.height, word != 0
 
   claim word.trailing_zeros() < word_bits and grid.is_set(first_column(strip, word), y)
-
-  word_has_its_columns(grid, strip, y)
-  trailing_zeros_are_clear(word)
 }
 
 proof fn index_is_in_a_strip(grid: Grid, index: Size) {

@@ -101,7 +101,6 @@ fn Grid.smeared(self, lines: [Line], outside: Bool, combine: fn(u64, u64) -> u64
     invariant draft.words.size == strip * @height
     invariant every x in @width..strip * word_bits, y in 0..@height { not draft.is_set(x, y) }
 
-    spec before = draft.words
     source = Neighborhood {
       left: @strip_or_outside(strip - 1),
       middle: @strip_or_outside(strip),
@@ -112,7 +111,6 @@ fn Grid.smeared(self, lines: [Line], outside: Bool, combine: fn(u64, u64) -> u64
 
     smears.apply(source, edit draft.words, combine)
     draft.end_strip(strip)
-    proof strip_is_appended(before, draft.words, @height, strip)
   }
 
   draft.finish()

@@ -13,10 +13,8 @@ pub simd fn Grid.transposed(self) -> Grid {
     invariant draft.words.size == band * @width
     invariant every x in 0..@width, y in 0..band * word_bits { draft.is_set(y, x) == @is_set(x, y) }
 
-    spec before = draft.words
     @append_columns(band * word_bits, edit draft.words)
     draft.end_strip(band)
-    proof strip_is_appended(before, draft.words, @width, band)
   }
 
   draft.finish()

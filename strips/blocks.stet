@@ -21,6 +21,8 @@ pub inline fn transpose_block(edit block: Block) {
   swap_between_lanes<2>(edit block)
   spec after_2 = block
   swap_between_lanes<1>(edit block)
+
+  // Each swap trades one more binary digit of x and y.
   proof {
     trades_add_up(start, after_32, after_16, 0b100000, 16)
     trades_add_up(start, after_16, after_8, 0b110000, 8)

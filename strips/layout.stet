@@ -1,8 +1,7 @@
 // Where a grid's bits are in its words, for claims about code that only has the words.
 
-import ../geometry { Interval }
 import ./vectors { lanes }
-import ./words { bit_at, trailing_zeros_are_clear, word_bits, words_for }
+import ./words { bit_at, word_bits, words_for }
 
 // These follow a grid's last strip, so that a vector can start at any of its words.
 pub const spare_words = lanes - 1
@@ -45,13 +44,10 @@ pub proof fn padding_stays_clear(before: [u64], after: [u64], width: Size, heigh
 
   // The spare words are where more strips would be.
   prove every i in words_for(width) * height..after.size { after[i] == 0 } by {
-    (strip, y) = (i / height, i % height)
-    strips_are_apart(strip, words_for(width), height)
-    trailing_zeros_are_clear(after[i])
+    strip = i / height
     if after[i] != 0 {
       x = strip * word_bits + after[i].trailing_zeros()
       strips_are_apart(x / word_bits, strip, height)
-      prove stored_bit(after, height, x, y) and not stored_bit(before, height, x, y)
     }
   }
 }
@@ -62,44 +58,4 @@ pub proof fn strips_are_apart(a: Int, b: Int, height: Int) {
   claim if a < b { a * height + height <= b * height }
   claim if a > b { b * height + height <= a * height }
   claim if a == b { a * height == b * height }
-}
-
-// Some rows of one strip are consecutive words, and so are all the rows of several strips.
-pub proof fn rows_are_consecutive(
-  first: Size,
-  strips: Size,
-  rows: Interval,
-  height: Size,
-  strip: Size,
-  y: Size,
-) {
-  spec at = strip * height + y - (first * height + rows.start)
-
-  require y < height, rows.end <= height, strips == 1 or rows.size() == height
-
-  claim (0 <= at < strips * rows.size()) == (first <= strip < first + strips and rows.has(y))
-
-  prove strips * rows.size() == if strips == 1 { rows.size() } else { strips * height }
-  strips_are_apart(strip, first, height)
-  strips_are_apart(strip, first + strips, height)
-}
-
-// Appending a strip leaves the earlier ones as they were.
-pub proof fn strip_is_appended(before: [u64], after: [u64], height: Size, strip: Size) {
-  spec left = strip * word_bits
-
-  require before.size == strip * height,
-    after.size == before.size + height,
-    before.is_prefix_of(after)
-
-  claim every x in 0..left + word_bits, y in 0..height {
-    stored_bit(after, height, x, y)
-      == if x < left {
-        stored_bit(before, height, x, y)
-      } else {
-        bit_at(after[before.size + y], x - left)
-      }
-  } by {
-    strips_are_apart(x / word_bits, strip, height)
-  }
 }

@@ -31,7 +31,6 @@ inline fn reverse_rows(edit words: [u64], strips: Size, height: Size) {
   claim every i in strips * height..words.size { words[i] == (old words)[i] }
 
   for left in 0..strips.ceil_div(2) {
-    invariant every i in strips * height..words.size { words[i] == (old words)[i] }
     invariant every strip in 0..strips, y in 0..height {
       stored_word(words, height, strip, y)
         == if left <= strip < strips - left {
@@ -59,13 +58,9 @@ inline fn swap_strips(edit words: [u64], height: Size, left: Size, right: Size) 
           stored_word(old words, height, strip, y)
         }
     }
-  } by {
-    strips_are_apart(strip, left, height)
-    strips_are_apart(strip, right, height)
   }
 
   (start, gap) = (left * height, (right - left) * height)
-  proof strips_are_apart(left, right, height)
   swap_words(edit words[start..start + gap + height + spare_words], gap, height)
 }
 
@@ -153,8 +148,6 @@ pub inline fn reverse_strip(edit words: [u64], height: Size, index: Size) {
     if y < height {
       stored_word(words, height, strip, y) == stored_word(old words, height, strip, from)
     }
-  } by {
-    strips_are_apart(strip, index, height)
   }
 
   words.chunk(index, height).reverse()

@@ -3,12 +3,10 @@
 
 import ../geometry { Rect }
 import ../operations { Op, WordOp }
-import ./layout { has_strip, stored_bit, stored_word, strips_are_apart }
+import ./layout { has_strip, stored_bit, stored_word }
 import ./stretch { combine_vector, combined, combines_bits }
 import ./vectors { Vector, first_lanes, lanes, load, row_of, vector_of }
-import ./words {
-  Bit, bit_at, blend, mask_from, mask_through, rotation_moves_bit, shifts_move_bit, word_bits,
-}
+import ./words { Bit, bit_at, blend, mask_from, mask_through, rotation_moves_bit, word_bits }
 
 // Reads rows that have the bits `in_left` of the words at `left`, and the rest of those at `right`.
 // Each is rotated left by `distance`.
@@ -77,7 +75,6 @@ pub inline fn combine_rows<n>(
   }
 
   spec strip = area.x / word_bits
-  proof strips_are_apart(strip, (area.x + area.width - 1) / word_bits, height)
 
   start = area.x % word_bits
   row = mask_through(area.width - 1)
@@ -92,7 +89,6 @@ pub inline fn combine_rows<n>(
       has_combined_bit(old words, words, height, area, bits, op, x, y)
     }
   } by {
-    shifts_move_bit(row, start, x % word_bits)
     combines_one_strip(
       old words,
       between,
@@ -107,7 +103,6 @@ pub inline fn combine_rows<n>(
       y,
     )
     if start + area.width > word_bits {
-      shifts_move_bit(row, word_bits - start, x % word_bits)
       combines_one_strip(
         between,
         words,
@@ -207,7 +202,6 @@ proof fn combines_one_strip(
       was_set
     }
 
-  strips_are_apart(x / word_bits, strip, height)
   word = stored_word(before, height, x / word_bits, y)
   combines_bits(word, row_of(bits, y - top), mask, op, x % word_bits)
 }

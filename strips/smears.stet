@@ -55,8 +55,6 @@ pub inline fn Smears.apply(
   claim has_appended(old output, output, source.height, source.middle.mask)
 
   for top in 0..source.height by band_rows {
-    invariant has_appended(old output, output, top, source.middle.mask)
-
     rows = min(source.height - top, band_rows)
     match @reach {
       1 => @smear<1>(source, top, rows, combine)
@@ -140,17 +138,9 @@ simd fn Smears.gather(
   claim has_appended(old output, output, rows, mask)
 
   in_tiles = rows - rows % tile_rows
-  for y in 0..in_tiles by tile_rows {
-    invariant has_appended(old output, output, y, mask)
+  for y in 0..in_tiles by tile_rows { append(edit output, @tile<tile_rows>(y, mask, combine)) }
 
-    append(edit output, @tile<tile_rows>(y, mask, combine))
-  }
-
-  for y in in_tiles..rows by lanes {
-    invariant has_appended(old output, output, y, mask)
-
-    append(edit output, @tile<lanes>(y, mask, combine))
-  }
+  for y in in_tiles..rows by lanes { append(edit output, @tile<lanes>(y, mask, combine)) }
 }
 
 // Returns n rows of the band's result, from row y on.

@@ -1,7 +1,7 @@
-import ../operations { Op, WordOp, words_agree_with_bits }
+import ../operations { Op, WordOp }
 import ./vectors {
-  Vector, each_vector, each_vector_backward, first_lanes, lanes, load, prefetch_distance,
-  store_masked, vector_of,
+  Vector, each_vector, each_vector_backward, lanes, load, prefetch_distance, store_masked,
+  vector_of,
 }
 import ./words { Bit, bit_at, blend, straddle }
 
@@ -47,8 +47,6 @@ pub proof fn combines_bits(before: u64, bits: u64, mask: u64, op: Op, bit: Bit) 
   spec was_set = bit_at(before, bit)
   claim bit_at(combined(before, bits, mask, WordOp.of(op)), bit)
     == if bit_at(mask, bit) { op.apply(bit_at(bits, bit), was_set) } else { was_set }
-
-  words_agree_with_bits(op, bits, before)
 }
 
 pub inline fn Stretch.combine(self, source: [u64], edit words: [u64], op: WordOp) {

@@ -1,7 +1,7 @@
 // Changing each word of a rectangle by itself, as a fill does.
 
 import ../geometry { Interval }
-import ./layout { has_strip, rows_are_consecutive, spare_words, stored_bit, stored_word }
+import ./layout { has_strip, spare_words, stored_bit, stored_word }
 import ./span { Group, Span }
 import ./vectors { each_vector, lanes, load, store_masked, vector_of }
 import ./words { bit_at, blend, word_bits }
@@ -57,13 +57,10 @@ inline fn update_group(
       stored_word(words, height, strip, y)
         == if is_inside { blend(before, change(before), group.mask) } else { before }
     }
-  } by {
-    rows_are_consecutive(group.first, group.strips, rows, height, strip, y)
   }
 
   start = group.first * height + rows.start
   size = group.strips * rows.size()
-  prove size == if group.strips == 1 { rows.size() } else { group.strips * height }
   update_words(edit words[start..start + size + spare_words], size, group.mask, change)
 }
 

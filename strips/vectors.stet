@@ -127,11 +127,7 @@ pub inline fn first_set_word(words: [u64], size: Size) -> Int? {
   claim if result is some(first) { 0 <= first < size and words[first] != 0 }
   claim every i in 0..(result else size) { words[i] == 0 }
 
-  find_set_word(size, at => {
-    invariant every i in 0..min(at, size) { words[i] == 0 }
-
-    load(words, at)
-  })
+  find_set_word(size, at => load(words, at))
 }
 
 pub inline fn last_set_word(words: [u64], size: Size) -> Int? {
@@ -141,8 +137,6 @@ pub inline fn last_set_word(words: [u64], size: Size) -> Int? {
   claim every i in (result else -1) + 1..size { words[i] == 0 }
 
   for i in reverse 0..size.ceil_div(lanes) {
-    invariant every later in i * lanes..size { words[later] == 0 }
-
     at = i * lanes
     if last_set_lane(load_first(words, at, size - at)) is some(lane) { return at + lane }
   }

@@ -70,7 +70,6 @@ proof fn count_ones_counts_each_bit(word: u64, end: Int) {
   if end > 0 {
     count_ones_counts_each_bit(word, end - 1)
     rest = word >> (end - 1)
-    prove rest.count_ones() == (rest >> 1).count_ones() + Int(rest & 1 == 1)
     prove rest >> 1 == if end < word_bits { word >> end } else { 0 }
   }
 }

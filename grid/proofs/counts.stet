@@ -98,8 +98,6 @@ proof fn group_adds_its_words(
 
   last = first + strips - 1
   strip_adds_its_words(grid, span, last, rows.start, rows.end)
-  prove start + strips * rows.size() == last * grid.height + rows.end
-  prove start + (strips - 1) * rows.size() == last * grid.height + rows.start
   if strips > 1 {
     group_adds_its_words(grid, span, rows, first, strips - 1, mask)
     runs_join(
@@ -138,10 +136,7 @@ proof fn word_counts_its_columns(
     == grid.count_before(columns, left + bits, y) - grid.count_before(columns, left, y)
 
   if bits > 0 {
-    x = left + bits - 1
     word_counts_its_columns(grid, columns, span, strip, y, bits - 1)
-    prove x / word_bits == strip and x % word_bits == bits - 1
-    prove bit_at(span.mask(x / word_bits), x % word_bits) == columns.has(x)
   }
 }
 

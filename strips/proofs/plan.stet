@@ -104,22 +104,9 @@ proof fn stretch_places_word(
   claim plan.places_word(step, stretch, strip, y)
 
   strips_are_apart(strip, group.first, plan.height)
-  if group.strips == 1 {
-    prove stretch.size == plan.rows.to.size()
-    prove plan.places_word(step, stretch, strip, y)
-  } else {
+  if group.strips > 1 {
     prove plan.source_height == plan.height and stretch.size == group.strips * plan.height
     strips_are_apart(strip, group.first + group.strips, plan.height)
-    if group.first <= strip < group.first + group.strips {
-      gap = strip - group.first
-      multiply_both_sides(plan.left_of(strip), plan.left_of(group.first) + gap, plan.source_height)
-      multiply_both_sides(
-        plan.right_of(strip),
-        plan.right_of(group.first) + gap,
-        plan.source_height,
-      )
-      multiply_both_sides(plan.source_height, plan.height, gap)
-    }
   }
 }
 
@@ -139,7 +126,6 @@ proof fn stretch_fits(
   right = plan.right_of(group.first)
   mul_monotonic(plan.left_of(group.first), right, plan.source_height)
   mul_monotonic(right + group.strips, plan.alignment.source_last + 1, plan.source_height)
-  mul_monotonic(group.first + group.strips, plan.alignment.span.last + 1, plan.height)
   prove stretch.size
     == if group.strips == 1 { plan.rows.to.size() } else { group.strips * plan.height }
 }
@@ -202,8 +188,6 @@ proof fn step_reads_the_snapshot(
   prove stretch.left == plan.left_of(group.first) * plan.height + plan.rows.from
   prove stretch.right == plan.right_of(group.first) * plan.height + plan.rows.from
   prove if group.strips == 1 { stretch.size == plan.rows.to.size() }
-  strips_are_apart(plan.left_of(group.first), group.first, plan.height)
-  strips_are_apart(plan.right_of(group.first), group.first, plan.height)
 }
 
 proof fn source_word_has_its_bits(plan: Plan, source: [u64], x: Size, y: Size) {
