@@ -26,7 +26,7 @@ import ./strips/blocks { Block, transpose_block }
 import ./strips/layout {
   is_padded, padding_stays_clear, spare_words, stored_bit, stored_word, strips_are_apart,
 }
-import ./strips/mirror { mirror_rows, reverse_strip }
+import ./strips/mirror { mirror_columns, mirror_rows }
 import ./strips/overlap { Overlap }
 import ./strips/plan { Plan }
 import ./strips/small { combine_rows, rotated_row_has_bit, rotated_rows }

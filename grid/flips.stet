@@ -19,15 +19,5 @@ pub simd fn Grid.flip_vertical(edit self) {
     @is_set(x, y) == (old self).is_set(x, @height - 1 - y)
   }
 
-  if @height < 2 { return }
-  for done in 0..@strips {
-    invariant every strip: Size, y: Size {
-      from = if strip < done { @height - 1 - y } else { y }
-      if y < @height {
-        stored_word(@words, @height, strip, y) == stored_word(old @words, @height, strip, from)
-      }
-    }
-
-    reverse_strip(edit @words, @height, done)
-  }
+  if @height > 1 { mirror_columns(edit @words, @strips, @height) }
 }

@@ -138,17 +138,23 @@ inline fn straddle_words(edit words: [u64], size: Size, gap: Size, distance: Bit
   })
 }
 
-// Swaps the top and bottom of one strip.
-pub inline fn reverse_strip(edit words: [u64], height: Size, index: Size) {
-  require (index + 1) * height <= words.size
+// Swaps top and bottom.
+pub inline fn mirror_columns(edit words: [u64], strips: Size, height: Size) {
+  require strips * height <= words.size
   claim never panics
-  claim every i in (index + 1) * height..words.size { words[i] == (old words)[i] }
-  claim every strip: Size, y: Size {
-    from = if strip == index { height - 1 - y } else { y }
-    if y < height {
-      stored_word(words, height, strip, y) == stored_word(old words, height, strip, from)
-    }
-  }
+  claim has_reversed(old words, words, strips, height)
 
-  words.chunk(index, height).reverse()
+  for strip in 0..strips {
+    invariant has_reversed(old words, words, strip, height)
+
+    words.chunk(strip, height).reverse()
+  }
+}
+
+// Whether this many strips are upside down, and the words after them are as they were.
+pub spec fn has_reversed(before: [u64], after: [u64], strips: Size, height: Size) -> Bool {
+  is_rest_kept = every i in strips * height..after.size { before.get(i) == after[i] }
+  is_rest_kept and every strip in 0..strips, y in 0..height {
+    stored_word(after, height, strip, y) == stored_word(before, height, strip, height - 1 - y)
+  }
 }
