@@ -108,7 +108,12 @@ inline fn word_count(strips: Size, height: Size) -> Size {
 }
 
 // Returns the rectangle that covers the whole grid.
-pub fn Grid.bounds(self) -> Rect { Rect { x: 0, y: 0, width: @width, height: @height } }
+pub fn Grid.bounds(self) -> Rect {
+  claim result.x == 0 and result.y == 0 and result.width == @width and result.height == @height
+  claim every x: Int, y: Int { result.has(x, y) == @contains(x, y) }
+
+  Rect { x: 0, y: 0, width: @width, height: @height }
+}
 
 // Whether (x, y) is one of the grid's positions.
 pub fn Grid.contains(self, x: Int, y: Int) -> Bool { 0 <= x < @width and 0 <= y < @height }
