@@ -9,7 +9,7 @@
 1. A copy never alters a bit outside its clipped destination.
 2. Each bit inside it becomes the chosen operation of its source bit and its old value, at any alignment.
 3. A copy within one grid gives what copying from a snapshot would, however the two rectangles overlap.
-4. Padding at the end of a row never affects a count or equality.
+4. Padding at the end of a row never affects a count or equality. It stays clear, and so do the spare words after the last strip.
 5. Two masks touch exactly when a set bit of one lies on a set bit of the other, and the contact that's reported is the first.
 6. Flipping, transposing and cropping to the set bits never lose or invent a set bit.
 7. No position or offset, however far away, makes a call that clips crash or wrap around.

@@ -88,13 +88,21 @@ bench/main.stet times single calls, here with AVX-512.
 A long rectangle of only a few rows is the worst shape, since it leaves most of each vector unused. If you can choose, make such a grid tall. Squares, diamonds and discs up to radius 32 are applied in one pass over the grid, and most other patterns take a few times as long.
 
 ## What's proved
-These hold for every call that returns.
-- `copy_rect` and `copy_within` never change a grid's size. Which bits they write, and what they write there, is only tested.
-- A new grid is clear, and `set` gives one bit its value and leaves the others alone.
-- `Op.of` returns an operation that follows any rule that it's given, and each operation does to every bit of a word what it does to a single bit.
-- The helpers that clip a rectangle or a copy keep exactly the positions that are in range, and never overflow, however far away it is.
+These hold for grids of every size, at every alignment and offset. Claims read a grid's bits by `is_set`.
+- **A copy never alters a bit outside its clipped destination.** Each bit inside becomes the chosen operation of its source bit and its old value. That covers `copy_rect`, small rectangles included, `draw` and `copy_within`.
+- **A copy within a grid matches one from a snapshot,** however the two rectangles overlap.
+- **Padding never affects counts or equality.** Every call that makes or changes a grid leaves each row's padding clear, and the spare words after the last strip too. Two grids are equal exactly if they have the same size and the same bits, and `count` and `count_in` give the number of set bits.
+- **A contact is real, and the first.** `touches` is true exactly if a set bit lies on a set bit. `first_contact` gives the first such position in reading order, and none only if there isn't one.
+- `set`, `fill`, `invert`, `shift`, both flips, `transposed` and `cropped` give every bit its right value. A new grid is clear, and no method changes a grid's size.
+- `bounding_box` holds every set bit, and has one on each of its four edges. `trimmed` crops to it, and so loses none.
+- Of the calls above, only `set` can panic, however far away a rectangle or an offset is.
+- `Op.of` returns an operation that follows any rule that it's given.
+
+The proofs are about calls that end, and say nothing of time or of running out of memory. They're about the source, and not the vector instructions that it's compiled to. That `Grid.filled_by` leaves the padding clear is proved just for the rules that this package passes it, though a rule only ever gives it a Bool.
 
 ## What's only tested
-That a copy never alters a bit outside its clipped destination is a `tested claim` on `copy_rect` and on `copy_within`.
+These are compared with plain versions that go one bit at a time, on random grids and at the edges of words and vectors. Their indexes and sums are checked at run time where they aren't proved to be in range.
+- Which bits `grown` and `shrunk` set, and which positions a `Pattern` has. Squares, diamonds and discs are tried at every radius up to 34, and a test checks that those up to 32 take the one-pass path.
+- Which bits `filled_by`, `parse` and `from_bytes` set, what the last two refuse, and what `text` and `to_bytes` write.
 
-The rest is compared with plain versions that go one bit at a time, on random grids and at the edges of words and vectors: the bits that a copy writes, that an overlapping copy matches one from a snapshot, that padding never affects counts or equality, and every count, fill, shift, flip, transposition, crop, contact, pattern and conversion. test/large.stet spot-checks a grid of a billion bits. Indexes that aren't proved to be in range are checked at run time.
+That each `Op`'s name has the result in the table above is tested for all four pairs of bits. The proved calls are compared with plain versions too, and test/large.stet spot-checks a grid of a billion bits.
