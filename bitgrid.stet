@@ -67,6 +67,7 @@ Grid is Equal
 
 // Returns a grid whose bits are all clear. Either side may be 0.
 pub fn Grid.new(width: Size, height: Size) -> Grid {
+  claim never panics
   claim result.width == width and result.height == height
   claim every x: Int, y: Int { not result.is_set(x, y) }
 
