@@ -100,5 +100,13 @@ proof fn trades_add_up(start: Block, before: Block, after: Block, first: Bit, se
   prove every x in 0..64, y in 0..64 {
     with_digits(with_digits(x, y, second), with_digits(y, x, second), first)
       == with_digits(x, y, first ^ second)
+  } by {
+    digits_add_up(x, y, first, second)
   }
+}
+
+// This is a lemma of its own so that its search doesn't meet the facts about blocks.
+proof fn digits_add_up(x: Bit, y: Bit, first: Bit, second: Bit) {
+  claim with_digits(with_digits(x, y, second), with_digits(y, x, second), first)
+    == with_digits(x, y, first ^ second) by bits
 }
