@@ -189,3 +189,7 @@ test "no seam shows when a large square, diamond or disc takes several bands" {
   for (x, y) in [(35, 255), (104, 256), (104, 511), (35, 512)] { dots.set(x, y) }
   expect_stamped_results(dots, figure, radius)
 }
+
+test "a disc of a great radius is made without drawing it" {
+  expect Grid.parse("#.").grown(Pattern.disc(300_000)) == Grid.parse("##")
+}
