@@ -193,3 +193,13 @@ test "no seam shows when a large square, diamond or disc takes several bands" {
 test "a disc of a great radius is made without drawing it" {
   expect Grid.parse("#.").grown(Pattern.disc(300_000)) == Grid.parse("##")
 }
+
+// Work that grows with the square of the radius would run out of time here.
+test "a square, a diamond or a disc may be far larger than the grid" (seed: u64) {
+  var rng = random.new(seed)
+  figure = Figure.all[rng.below(Figure.all.size)]
+  most = 1 << if rng.chance(0.1) { 17 } else { 8 }
+  radius = rng.below(most)
+  dots = any_grid(edit rng, 0.001)
+  expect_stamped_results(dots, figure, radius)
+}
