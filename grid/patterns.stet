@@ -8,6 +8,12 @@ pub type Pattern { runs: List<Run> }
 // Positions that are side by side in a row. (x, y) is the leftmost, counted from the origin.
 data Run { x: Int, y: Int, length: Size }
 
+spec fn Pattern.has(self, x: Int, y: Int) -> Bool {
+  any run in @runs { run.has(x, y) }
+}
+
+spec fn Run.has(self, x: Int, y: Int) -> Bool { y == @y and @x <= x < @x + @length }
+
 // Makes a pattern of a grid's set bits. The origin is one of its positions, and needn't be set.
 pub fn Pattern.new(shape: Grid, origin: Point) -> Pattern {
   require shape.contains(origin.x, origin.y)
@@ -25,26 +31,55 @@ pub fn Pattern.new(shape: Grid, origin: Point) -> Pattern {
     }
   }
 
-  Pattern { runs: runs.sorted_by(run => run.length) }
+  Pattern.of_runs(runs)
 }
 
 // The positions within `radius` steps of the origin, where a step may be diagonal.
-pub fn Pattern.square(radius: Size) -> Pattern { Pattern.around(radius, (_, _) => true) }
+pub fn Pattern.square(radius: Size) -> Pattern {
+  claim every x: Int, y: Int { result.has(x, y) == (max(x.abs(), y.abs()) <= radius) }
+
+  Pattern.around(radius, _ => radius)
+}
 
 // The positions within `radius` steps of the origin, where no step is diagonal.
 pub fn Pattern.diamond(radius: Size) -> Pattern {
-  Pattern.around(radius, (x, y) => x.abs() + y.abs() <= radius)
+  claim every x: Int, y: Int { result.has(x, y) == (x.abs() + y.abs() <= radius) }
+
+  Pattern.around(radius, y => radius - y.abs())
 }
 
 // The positions within `radius` of the origin, in a straight line.
 pub fn Pattern.disc(radius: Size) -> Pattern {
-  Pattern.around(radius, (x, y) => x * x + y * y <= radius * radius)
+  claim every x: Int, y: Int { result.has(x, y) == (x * x + y * y <= radius * radius) }
+
+  Pattern.around(radius, y => (radius * radius - y * y).isqrt())
 }
 
-fn Pattern.around(radius: Size, includes: fn(Int, Int) -> Bool) -> Pattern {
-  side = 2 * radius + 1
-  shape = Grid.filled_by(side, side, (x, y) => includes(x - radius, y - radius))
-  Pattern.new(shape, Point { x: radius, y: radius })
+// Each row within `radius` of the origin goes `reach_of(y)` positions to either side.
+fn Pattern.around(radius: Size, reach_of: pure fn(Int) -> Size) -> Pattern {
+  claim every x: Int, y: Int {
+    result.has(x, y) == (y.abs() <= radius and x.abs() <= reach_of(y))
+  }
+
+  runs = List.filled_by(2 * radius + 1, row => {
+    reach = reach_of(row - radius)
+    Run { x: -reach, y: row - radius, length: 2 * reach + 1 }
+  })
+
+  prove every x: Int, y: Int {
+    if y.abs() <= radius { runs[y + radius].has(x, y) == (x.abs() <= reach_of(y)) }
+  }
+
+  Pattern.of_runs(runs)
+}
+
+fn Pattern.of_runs(take runs: List<Run>) -> Pattern {
+  claim every x: Int, y: Int {
+    result.has(x, y) == any run in old runs { run.has(x, y) }
+  }
+
+  runs.sort_by(run => run.length)
+  Pattern { runs }
 }
 
 // Returns the pattern after half a turn around its origin.
