@@ -203,3 +203,10 @@ test "a square, a diamond or a disc may be far larger than the grid" (seed: u64)
   dots = any_grid(edit rng, 0.001)
   expect_stamped_results(dots, figure, radius)
 }
+
+test "a long run costs a narrow grid no more than a short one does" {
+  bar = Pattern.new(Grid.filled_by(1_000_000, 1, (_, _) => true), Point { x: 500_000, y: 0 })
+  column = Grid.filled_by(1, 100_000, (_, y) => y % 3 == 0)
+  expect column.grown(bar) == column
+  expect column.shrunk(bar, outside: true) == column
+}
