@@ -172,6 +172,10 @@ fn Grid.gathered(self, pattern: Pattern, op: Op, neutral: Bool) -> Grid {
   margin = longest.length - 1
   band_rows = max(band_words.ceil_div(@strips), least_band_rows)
   var band = Grid.new(margin + @width, min(band_rows, @height))
+
+  // The grid's size limits the band's, however large the pattern is.
+  prove band.width < 3 * @width and band.height <= @height
+
   for top in 0..@height by band.height {
     band.draw(self, Point { x: margin, y: -top }, :replace)
     band.fill_outside(Rect { ..@bounds(), x: margin, y: -top }, neutral)

@@ -210,3 +210,13 @@ test "a long run costs a narrow grid no more than a short one does" {
   expect column.grown(bar) == column
   expect column.shrunk(bar, outside: true) == column
 }
+
+test "patterns with runs longer than the grid is wide agree with plain versions" (seed: u64) {
+  var rng = random.new(seed)
+  (width, height) = (rng.between(1, 40), rng.between(1, 3))
+  shape = noise(edit rng, width, height, 0.9)
+  origin = Point { x: rng.below(width), y: rng.below(height) }
+  grid_width = rng.between(1, 8)
+  expect_plain_results(noise(edit rng, grid_width, 30, 0.05), shape, origin)
+  expect_plain_results(noise(edit rng, grid_width, 30, 0.95), shape, origin)
+}
