@@ -169,7 +169,7 @@ fn Grid.gathered(self, pattern: Pattern, op: Op, neutral: Bool) -> Grid {
   longest = pattern.runs.last() else return gathered
 
   // The margin is for runs that start to the left of the grid.
-  margin = longest.length - 1
+  margin = longest.shortened(@width).length - 1
   band_rows = max(band_words.ceil_div(@strips), least_band_rows)
   var band = Grid.new(margin + @width, min(band_rows, @height))
 
@@ -180,7 +180,8 @@ fn Grid.gathered(self, pattern: Pattern, op: Op, neutral: Bool) -> Grid {
     band.draw(self, Point { x: margin, y: -top }, :replace)
     band.fill_outside(Rect { ..@bounds(), x: margin, y: -top }, neutral)
     var reach = 1
-    for run in pattern.runs {
+    for whole_run in pattern.runs {
+      run = whole_run.shortened(@width)
       while reach < run.length {
         step = min(reach, run.length - reach)
         band.copy_within(band.bounds(), Point { x: -step, y: 0 }, op)
@@ -192,4 +193,15 @@ fn Grid.gathered(self, pattern: Pattern, op: Op, neutral: Bool) -> Grid {
   }
 
   gathered
+}
+
+// Returns a part of the run that does the same to a grid of this width. Its length doesn't depend
+// on where the run is, so a pattern's runs are still shortest first.
+inline fn Run.shortened(self, width: Size) -> Run {
+  require width > 0
+  claim result.length == min(@length, 2 * width - 1)
+  claim every x: Int, y: Int { x.abs() >= width or result.has(x, y) == @has(x, y) }
+
+  length = min(@length, 2 * width - 1)
+  Run { x: (1 - width).clamp(@x, @x + @length - length), y: @y, length }
 }
