@@ -4,6 +4,8 @@
 
 pub module
 
+must terminate
+
 part grid/boxes
 part grid/bytes
 part grid/contacts
@@ -130,6 +132,7 @@ pub fn Grid.is_set(self, x: Int, y: Int) -> Bool {
 // Sets the bit at (x, y), or clears it if `value` is false.
 pub fn Grid.set(edit self, x: Int, y: Int, value: Bool = true) {
   require @contains(x, y)
+  claim never panics
   claim @is_set(x, y) == value
   claim every column: Int, row: Int {
     (column == x and row == y) or @is_set(column, row) == (old self).is_set(column, row)

@@ -112,6 +112,8 @@ fn Pattern.room_in(self, area: Rect) -> Rect {
 // Returns a grid of the same size, with the pattern stamped wherever this one has a set bit. The
 // bits beyond the edge are taken to be `outside`.
 pub fn Grid.grown(self, pattern: Pattern, outside: Bool = false) -> Grid {
+  claim result.bounds() == @bounds()
+
   reflected = pattern.reflected()
   if reflected.centered_lines() is some(lines) { return @smeared(lines, outside, (a, b) => a | b) }
   var grown = @gathered(reflected, :union, neutral: false)
@@ -122,6 +124,8 @@ pub fn Grid.grown(self, pattern: Pattern, outside: Bool = false) -> Grid {
 // Returns a grid of the same size, which is set wherever the pattern would cover only set bits of
 // this one. The bits beyond the edge are taken to be `outside`.
 pub fn Grid.shrunk(self, pattern: Pattern, outside: Bool = false) -> Grid {
+  claim result.bounds() == @bounds()
+
   if pattern.centered_lines() is some(lines) { return @smeared(lines, outside, (a, b) => a & b) }
   var shrunk = @gathered(pattern, :intersect, neutral: true)
   if not outside { shrunk.fill_outside(pattern.room_in(@bounds()), false) }
