@@ -94,16 +94,30 @@ pub simd fn Grid.filled_by(width: Size, height: Size, is_set: fn(Int, Int) -> Bo
   // Packing a row's answers after they're all in lets a simple rule be vectorized.
   var answers = List.filled(grid.strips * word_bits, u8(0))
   for y in 0..height {
-    invariant every x in width..answers.size { answers[x] == 0 }
-
     for x in 0..width { answers[x] = u8(is_set(x, y)) }
-    for strip in 0..grid.strips {
-      bits = answers.chunk(strip, word_bits)
-      grid.set_word(strip, y, bitmask_x64(bit => bits[bit] != 0))
-    }
+    grid.set_row(y, answers)
   }
 
   grid
+}
+
+// Replaces row y, given a byte for each bit of its words. This masks the padding itself, so that it
+// stays clear whatever a caller's rule does.
+inline fn Grid.set_row(edit self, y: Size, answers: [u8]) {
+  require y < @height, answers.size == @strips * word_bits
+  claim every x in 0..@width, row in 0..@height {
+    @is_set(x, row) == if row == y { answers[x] != 0 } else { (old self).is_set(x, row) }
+  }
+
+  for strip in 0..@strips {
+    invariant every x in 0..@width, row in 0..@height {
+      is_done = row == y and x / word_bits < strip
+      @is_set(x, row) == if is_done { answers[x] != 0 } else { (old self).is_set(x, row) }
+    }
+
+    bits = answers.chunk(strip, word_bits)
+    @set_word(strip, y, masked(bitmask_x64(bit => bits[bit] != 0), @strip_mask(strip)))
+  }
 }
 
 inline fn word_count(strips: Size, height: Size) -> Size {
@@ -150,6 +164,13 @@ inline fn Grid.set_word(edit self, index: Size, y: Size, word: u64) {
   }
 
   claim @words == (old @words).with_item_at(index * @height + y, word)
+  claim every x in 0..@width, row in 0..@height {
+    is_replaced = x / word_bits == index and row == y
+    @is_set(x, row)
+      == if is_replaced { bit_at(word, x % word_bits) } else { (old self).is_set(x, row) }
+  } by {
+    strips_are_apart(x / word_bits, index, @height)
+  }
 
   @words[index * @height + y] = word
 }
