@@ -16,6 +16,16 @@ BadPicture is Shown {
 
 // Reads a picture such as "#..\n.##". Its last line may end with a newline.
 pub fn Grid.parse(picture: Str) -> Grid fails BadPicture {
+  spec rows = picture.lines()
+
+  claim never panics
+  claim succeeds == every row in rows { row.size == rows[0].size and is_all_bits(row) }
+  claim if succeeds {
+    result.height == rows.size
+      and result.width == (rows.first()?.size else 0)
+      and every y in 0..result.height { result.has_line(y, rows[y]) }
+  }
+
   lines = picture.lines()
   width = lines.first()?.size else 0
 
@@ -23,6 +33,9 @@ pub fn Grid.parse(picture: Str) -> Grid fails BadPicture {
   height = lines.find_where(line => line.size != width) else lines.size
   var grid = Grid.new(width, height)
   for y, line in lines {
+    invariant y <= height
+    invariant every row in 0..y { is_all_bits(lines[row]) and grid.has_line(row, lines[row]) }
+
     if y < height and grid.read_line(y, line) { continue }
     x = line.bytes.find_where(byte => byte != '#' and byte != '.') else fail :uneven_line(y + 1)
     fail :unknown_character(y + 1, x + 1)
@@ -31,11 +44,34 @@ pub fn Grid.parse(picture: Str) -> Grid fails BadPicture {
   grid
 }
 
+spec fn is_all_bits(line: [u8]) -> Bool {
+  every byte in line { byte == '#' or byte == '.' }
+}
+
+// Whether row y is set just where the line has a `#`.
+spec fn Grid.has_line(self, y: Size, line: [u8]) -> Bool {
+  line.size == @width and every x in 0..@width { @is_set(x, y) == (line[x] == '#') }
+}
+
 // Returns false if the line has an unknown character.
 simd fn Grid.read_line(edit self, y: Size, line: [u8]) -> Bool {
   require y < @height, line.size == @width
+  claim never panics
+  claim result == is_all_bits(line)
+  claim if result { @has_line(y, line) }
+  claim every x in 0..@width, row in 0..@height {
+    row == y or @is_set(x, row) == (old self).is_set(x, row)
+  }
 
   for strip in 0..@width / word_bits {
+    invariant every x in 0..strip * word_bits {
+      line[x] == if @is_set(x, y) { '#' } else { '.' }
+    }
+
+    invariant every x in 0..@width, row in 0..@height {
+      row == y or @is_set(x, row) == (old self).is_set(x, row)
+    }
+
     @set_word(strip, y, word_of(line.chunk(strip, word_bits)) else return false)
   }
 
@@ -49,12 +85,17 @@ simd fn Grid.read_line(edit self, y: Size, line: [u8]) -> Bool {
 
 inline fn word_of(characters: [u8]) -> u64? {
   require characters.size == word_bits
+  claim (result is not none) == is_all_bits(characters)
   claim if result is some(word) {
     every x in 0..word_bits { bit_at(word, x) == (characters[x] == '#') }
   }
 
   set = bitmask_x64(x => characters[x] == '#')
   clear = bitmask_x64(x => characters[x] == '.')
+  prove if is_all_bits(characters) { set == ~clear } by {
+    same_bits_make_the_same_word(set, ~clear)
+  }
+
   if set == ~clear { set } else { none }
 }
 
