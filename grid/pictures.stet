@@ -101,26 +101,67 @@ inline fn word_of(characters: [u8]) -> u64? {
 
 Grid is Shown {
   // There's no newline after the last row.
-  fn text(self) -> Text { Text.of(@picture()) }
+  fn text(self) -> Text {
+    claim never panics
+    claim @is_shown_by(result)
+
+    Text.of(@picture())
+  }
+}
+
+spec fn Grid.is_shown_by(self, picture: [u8]) -> Bool {
+  picture.size == max((@width + 1) * @height - 1, 0) and every x in 0..=@width, y in 0..@height {
+    at = y * (@width + 1) + x
+    at >= picture.size or picture[at] == @character_at(x, y)
+  }
+}
+
+// A row's newline is in the column after its last.
+spec fn Grid.character_at(self, x: Size, y: Size) -> u8 {
+  if x == @width { '\n' } else if @is_set(x, y) { '#' } else { '.' }
 }
 
 simd fn Grid.picture(self) -> List<Ascii> {
+  claim never panics
+  claim @is_shown_by(result)
+
   line_size = @width + 1
   var picture = List<Ascii>.filled(line_size * @height + word_bits, 0)
   for y in 0..@height {
-    // The last strip's padding runs on into the next line, which is written over it.
-    edit line = picture[y * line_size..]
-    for strip in 0..@strips {
-      word = @strip(strip)[y]
-      edit characters = line.chunk(strip, word_bits)
-      for x in 0..word_bits {
-        characters[x] = if bit_at(word, x) { '#' } else { '.' }
-      }
+    invariant every x in 0..=@width, row in 0..y {
+      row * line_size + x < y * line_size and picture[row * line_size + x] == @character_at(x, row)
     }
 
-    line[@width] = '\n'
+    @write_line(y, edit picture[y * line_size..])
   }
 
   picture.truncate(max(line_size * @height - 1, 0))
   picture
+}
+
+// The last strip's padding runs on into the next line, which is written over it.
+inline fn Grid.write_line(self, y: Size, edit line: [Ascii]) {
+  require y < @height, line.size > @strips * word_bits
+  claim every x in 0..=@width { line[x] == @character_at(x, y) }
+
+  for strip in 0..@strips {
+    invariant every x in 0..min(strip * word_bits, @width) { line[x] == @character_at(x, y) }
+
+    word = @strip(strip)[y]
+    proof word_has_its_columns(self, strip, y)
+    write_word(word, edit line.chunk(strip, word_bits))
+  }
+
+  line[@width] = '\n'
+}
+
+inline fn write_word(word: u64, edit characters: [Ascii]) {
+  require characters.size == word_bits
+  claim every x in 0..word_bits {
+    characters[x] == if bit_at(word, x) { '#' } else { '.' }
+  }
+
+  for x in 0..word_bits {
+    characters[x] = if bit_at(word, x) { '#' } else { '.' }
+  }
 }
