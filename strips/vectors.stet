@@ -1,6 +1,6 @@
 // Words that are handled together, which are usually the same columns of eight rows.
 
-import ./words { blend }
+import ./words { bit_at, blend }
 
 pub const lanes = 8
 pub const vector_bytes = 8 * lanes
@@ -72,20 +72,32 @@ pub inline fn store_masked(edit words: [u64], at: Int, vector: Vector, masks: Ve
   store(edit words, at, vector_of(lane => blend(before[lane], vector[lane], masks[lane])))
 }
 
+// Whether the bytes begin with the vector's bits, lowest first.
+pub spec fn holds_vector(bytes: [u8], vector: Vector) -> Bool {
+  bytes.size >= vector_bytes and every lane in 0..8, bit in 0..64 {
+    bit_at(vector[lane], bit) == bit_at(bytes[8 * lane + bit / 8], bit % 8)
+  }
+}
+
 pub inline fn load_bytes(bytes: [u8]) -> Vector {
   require bytes.size >= vector_bytes
+  claim holds_vector(bytes, result)
 
   vector_of(lane => bytes.load_le64(8 * lane))
 }
 
 pub inline fn store_bytes(edit bytes: [u8], vector: Vector) {
   require bytes.size >= vector_bytes
+  claim holds_vector(bytes, vector)
+  claim every i in vector_bytes..bytes.size { bytes[i] == (old bytes)[i] }
 
   for lane in 0..lanes { bytes.store_le64(8 * lane, vector[lane]) }
 }
 
 // Swaps lane j of vector i with lane i of vector j.
 pub inline fn transpose_words(edit tile: [Vector; lanes]) {
+  claim every i in 0..8, j in 0..8 { tile[i][j] == (old tile)[j][i] }
+
   swap_corners<1>(edit tile)
   swap_corners<2>(edit tile)
   swap_corners<4>(edit tile)
@@ -94,6 +106,11 @@ pub inline fn transpose_words(edit tile: [Vector; lanes]) {
 // Cuts the tile into squares of 2n words a side, and swaps their top right and bottom left
 // quarters.
 inline fn swap_corners<n>(edit tile: [Vector; lanes]) {
+  claim every i in 0..8, j in 0..8 {
+    moved = (j / n % 2 - i / n % 2) * n
+    tile[i][j] == (old tile)[i + moved][j - moved]
+  }
+
   for i in 0..lanes {
     if i & n == 0 {
       (upper, lower) = (tile[i], tile[i | n])
