@@ -56,13 +56,13 @@ simd fn Grid.read_rows(edit self, bytes: [u8], row_size: Size, order: BitOrder) 
   tail[..bytes.size - tail_start].copy_from(bytes[tail_start..])
 
   for band in 0..@height by tile_band_rows {
-    invariant @agrees_before(bytes, row_size, order, band, @tile_columns(), band)
+    invariant @agrees_before(bytes, @width, order, band, @tile_columns(), band)
 
     for column in reverse 0..@tile_columns() {
-      invariant @agrees_before(bytes, row_size, order, band, column - 1, band)
+      invariant @agrees_before(bytes, @width, order, band, column - 1, band)
 
       for top in band..min(band + tile_band_rows, @height) by lanes {
-        invariant @agrees_before(bytes, row_size, order, band, column, top)
+        invariant @agrees_before(bytes, @width, order, band, column, top)
 
         var tile = [[u64(0); lanes]; lanes]
         for i in 0..lanes {
@@ -138,17 +138,17 @@ spec fn vector_bit(row: Vector, x: Int) -> Bool {
   0 <= x < tile_width and bit_at(row[x / word_bits], x % word_bits)
 }
 
-// Whether the grid and the bytes agree in every tile that's taken before this one.
+// Whether the grid and the bytes agree, in the first `width` columns of the tiles before this one.
 spec fn Grid.agrees_before(
   self,
   bytes: [u8],
-  row_size: Int,
+  width: Int,
   order: BitOrder,
   band: Int,
   column: Int,
   top: Int,
 ) -> Bool {
-  every x in 0..@width, y in 0..@height {
+  every x in 0..width, y in 0..@height {
     end = if x / tile_width > column {
       band + tile_band_rows
     } else if x / tile_width == column {
@@ -157,7 +157,7 @@ spec fn Grid.agrees_before(
       band
     }
 
-    y >= end or @is_set(x, y) == order.is_set(bytes, y * row_size, x)
+    y >= end or @is_set(x, y) == order.is_set(bytes, y * ((width + 7) / 8), x)
   }
 }
 
@@ -182,36 +182,105 @@ inline fn Grid.set_rows(edit self, strip: Size, top: Size, rows: Vector) {
 
 // The spare bits at the end of each row are clear.
 pub simd fn Grid.to_bytes(self, order: BitOrder = :high_first) -> List<u8> {
+  spec size = (@width + 7) / 8
+
+  claim never panics
+  claim result.size == size * @height
+  claim every x in 0..8 * size, y in 0..@height {
+    order.is_set(result, y * size, x) == @is_set(x, y)
+  }
+
   if @has_no_bits() { return [] }
   row_size = @width.ceil_div(8)
   var bytes = List.filled(row_size * @height + vector_bytes, u8(0))
+  for band in 0..@height by tile_band_rows {
+    invariant @agrees_before(bytes, 8 * row_size, order, band, @tile_columns(), band)
 
-  // A row's last vector runs on into the rows below, which are written after it.
-  each_tile(@strips, @height, (first, top) => {
-    var tile = [[u64(0); lanes]; lanes]
-    for i in 0..lanes {
-      tile[i] = order.convert(load(@words, min(first + i, @strips - 1) * @height + top))
-    }
+    for column in reverse 0..@tile_columns() {
+      invariant @agrees_before(bytes, 8 * row_size, order, band, column - 1, band)
 
-    transpose_words(edit tile)
-    for i in 0..lanes {
-      if top + i < @height {
-        store_bytes(edit bytes[(top + i) * row_size + 8 * first..], tile[i])
+      for top in band..min(band + tile_band_rows, @height) by lanes {
+        invariant @agrees_before(bytes, 8 * row_size, order, band, column, top)
+
+        tile = @tile(column, top)
+        for i in 0..lanes {
+          invariant @agrees_before(bytes, 8 * row_size, order, band, column, top + i)
+
+          if top + i < @height {
+            order.store_row(edit bytes, row_size, column, top + i, tile[i])
+          }
+        }
       }
     }
-  })
+  }
 
   bytes.truncate(row_size * @height)
   bytes
 }
 
-// Calls `visit` with the first strip and the top row of each tile of eight strips by eight rows.
-// It takes the grid in bands, which stay in the cache, and each band from right to left.
-inline fn each_tile(strips: Size, height: Size, visit: fn(Size, Size)) {
-  for band in 0..height by tile_band_rows {
-    for column in reverse 0..strips.ceil_div(lanes) {
-      for top in band..min(band + tile_band_rows, height) by lanes { visit(column * lanes, top) }
+// Returns a vector for each of a tile's rows. Past the grid's last strip or row, they hold
+// anything.
+inline fn Grid.tile(self, column: Size, top: Size) -> [Vector; lanes] {
+  proved require top < @height, column < @tile_columns()
+  claim never panics
+  claim every x in 0..@strips * word_bits, y in top..min(top + lanes, @height) {
+    x / tile_width != column or vector_bit(result[y - top], x % tile_width) == @is_set(x, y)
+  } by {
+    word_has_its_columns(self, x / word_bits, y)
+  }
+
+  first = column * lanes
+  var tile = [[u64(0); lanes]; lanes]
+  for i in 0..lanes {
+    invariant every strip in first..min(first + i, @strips), row in 0..lanes {
+      tile[strip - first][row] == stored_word(@words, @height, strip, top + row)
     }
+
+    tile[i] = load(@words, min(first + i, @strips - 1) * @height + top)
+  }
+
+  transpose_words(edit tile)
+  tile
+}
+
+// Writes a tile's part of row y. A row's last vector runs on into the rows below, which have to be
+// written after it.
+inline fn BitOrder.store_row(
+  self,
+  edit bytes: [u8],
+  row_size: Size,
+  column: Size,
+  y: Size,
+  bits: Vector,
+) {
+  proved require column * vector_bytes < row_size, (y + 1) * row_size + vector_bytes <= bytes.size
+  claim never panics
+  claim every x in 0..8 * row_size {
+    x / tile_width != column or @is_set(bytes, y * row_size, x) == vector_bit(bits, x % tile_width)
+  }
+
+  claim every x in 0..8 * row_size, row: Size {
+    if row < y or x / tile_width > column {
+      @is_set(bytes, row * row_size, x) == @is_set(old bytes, row * row_size, x)
+    }
+  } by {
+    strips_are_apart(row, y, row_size)
+  }
+
+  @store(edit bytes, y * row_size + column * vector_bytes, bits)
+}
+
+inline fn BitOrder.store(self, edit bytes: [u8], at: Size, bits: Vector) {
+  require at + vector_bytes <= bytes.size
+  claim every x in 0..tile_width { @is_set(bytes, at, x) == vector_bit(bits, x) }
+  claim every i in 0..bytes.size { at <= i < at + vector_bytes or bytes[i] == (old bytes)[i] }
+
+  converted = @convert(bits)
+  store_bytes(edit bytes[at..], converted)
+  prove every x in 0..tile_width { @is_set(bytes, at, x) == vector_bit(bits, x) } by {
+    bit = x % word_bits / 8 * 8 + if self is :low_first { x % 8 } else { 7 - x % 8 }
+    prove vector_bit(bits, x) == bit_at(converted[x / word_bits], bit)
+    prove @is_set(bytes, at, x) == bit_at(converted[x / word_bits], bit)
   }
 }
 
