@@ -6,6 +6,7 @@ pub module
 
 must terminate
 
+part grid/bit_orders
 part grid/boxes
 part grid/bytes
 part grid/contacts
@@ -19,6 +20,7 @@ part grid/patterns
 part grid/pictures
 part grid/proofs/counts
 part grid/rectangles
+part grid/tiles
 part grid/transposition
 
 import masks { bitmask_x64 }
