@@ -2,8 +2,10 @@
 
 part of bitgrid
 
-// Some positions around an origin, also called a structuring element. Its runs are shortest first.
+// Some positions around an origin, also called a structuring element.
 pub type Pattern { runs: List<Run> }
+  // `gathered` can only lengthen its reach, so the runs are shortest first.
+  claim every i in 1..@runs.size { @runs[i - 1].length <= @runs[i].length }
 
 // Positions that are side by side in a row. (x, y) is the leftmost, counted from the origin.
 data Run { x: Int, y: Int, length: Size }
@@ -17,11 +19,17 @@ spec fn Run.has(self, x: Int, y: Int) -> Bool { y == @y and @x <= x < @x + @leng
 // Makes a pattern of a grid's set bits. The origin is one of its positions, and needn't be set.
 pub fn Pattern.new(shape: Grid, origin: Point) -> Pattern {
   require shape.contains(origin.x, origin.y)
+  claim every x: Int, y: Int { result.has(x - origin.x, y - origin.y) == shape.is_set(x, y) }
 
   var runs = List<Run>()
   for y in 0..shape.height {
+    invariant are_runs_before(runs, shape, origin, Point { x: 0, y })
+
     var start = 0
-    for x in 0..=shape.width {
+    for x in 0..shape.width + 1 {
+      invariant 0 <= start <= x and every column in start..x { shape.is_set(column, y) }
+      invariant are_runs_before(runs, shape, origin, Point { x: start, y })
+
       if shape.is_set(x, y) { continue }
       if x > start {
         runs.push(Run { x: start - origin.x, y: y - origin.y, length: x - start })
@@ -32,6 +40,14 @@ pub fn Pattern.new(shape: Grid, origin: Point) -> Pattern {
   }
 
   Pattern.of_runs(runs)
+}
+
+// Whether the runs have just those of the shape's set bits that come before `end` in reading order.
+spec fn are_runs_before(runs: [Run], shape: Grid, origin: Point, end: Point) -> Bool {
+  every x: Int, y: Int {
+    is_in_a_run = any run in runs { run.has(x - origin.x, y - origin.y) }
+    is_in_a_run == (shape.is_set(x, y) and end.is_after(x, y))
+  }
 }
 
 // The positions within `radius` steps of the origin, where a step may be diagonal.
