@@ -15,10 +15,12 @@ part grid/counts
 part grid/crops
 part grid/drafts
 part grid/flips
+part grid/growth
 part grid/padding
 part grid/patterns
 part grid/pictures
 part grid/proofs/counts
+part grid/proofs/growth
 part grid/rectangles
 part grid/tiles
 part grid/transposition

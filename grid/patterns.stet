@@ -1,4 +1,4 @@
-// Growing and shrinking a shape by a pattern, which are also called dilation and erosion.
+// The patterns that a shape is grown or shrunk by.
 
 part of bitgrid
 
@@ -8,7 +8,7 @@ pub type Pattern { runs: List<Run> }
   claim every i in 1..@runs.size { @runs[i - 1].length <= @runs[i].length }
 
 // Positions that are side by side in a row. (x, y) is the leftmost, counted from the origin.
-data Run { x: Int, y: Int, length: Size }
+data Run { x: Int, y: Int, length: Size } where length > 0
 
 spec fn Pattern.has(self, x: Int, y: Int) -> Bool {
   any run in @runs { run.has(x, y) }
@@ -100,6 +100,9 @@ fn Pattern.of_runs(take runs: List<Run>) -> Pattern {
 
 // Returns the pattern after half a turn around its origin.
 fn Pattern.reflected(self) -> Pattern {
+  claim every x: Int, y: Int { result.has(x, y) == @has(-x, -y) }
+  claim every x: Int, y: Int { @has(x, y) == result.has(-x, -y) }
+
   Pattern { runs: @runs.map(run => Run { ..run, x: 1 - run.x - run.length, y: -run.y }) }
 }
 
@@ -114,8 +117,17 @@ fn Pattern.centered_lines(self) -> List<Line>? {
 
 // Returns where the origin can be in `area` with none of the pattern sticking out.
 fn Pattern.room_in(self, area: Rect) -> Rect {
+  claim every x: Int, y: Int {
+    result.has(x, y) == (area.has(x, y) and every run in @runs { run.fits(area, x, y) })
+  }
+
   var left = area.x, right = area.x + area.width, top = area.y, bottom = area.y + area.height
-  for run in @runs {
+  for i, run in @runs {
+    invariant every x: Int, y: Int {
+      (left <= x < right and top <= y < bottom)
+        == (area.has(x, y) and every j in 0..i { @runs[j].fits(area, x, y) })
+    }
+
     left = max(left, area.x - run.x)
     right = min(right, area.x + area.width - (run.x + run.length - 1))
     top = max(top, area.y - run.y)
@@ -125,94 +137,9 @@ fn Pattern.room_in(self, area: Rect) -> Rect {
   Rect { x: left, y: top, width: max(right - left, 0), height: max(bottom - top, 0) }
 }
 
-// Returns a grid of the same size, with the pattern stamped wherever this one has a set bit. The
-// bits beyond the edge are taken to be `outside`.
-pub fn Grid.grown(self, pattern: Pattern, outside: Bool = false) -> Grid {
-  claim result.bounds() == @bounds()
-
-  reflected = pattern.reflected()
-  if reflected.centered_lines() is some(lines) { return @smeared(lines, outside, (a, b) => a | b) }
-  var grown = @gathered(reflected, :union, neutral: false)
-  if outside { grown.fill_outside(reflected.room_in(@bounds()), true) }
-  grown
-}
-
-// Returns a grid of the same size, which is set wherever the pattern would cover only set bits of
-// this one. The bits beyond the edge are taken to be `outside`.
-pub fn Grid.shrunk(self, pattern: Pattern, outside: Bool = false) -> Grid {
-  claim result.bounds() == @bounds()
-
-  if pattern.centered_lines() is some(lines) { return @smeared(lines, outside, (a, b) => a & b) }
-  var shrunk = @gathered(pattern, :intersect, neutral: true)
-  if not outside { shrunk.fill_outside(pattern.room_in(@bounds()), false) }
-  shrunk
-}
-
-// Combines, for each position, the bits that a pattern of centered lines covers from there.
-fn Grid.smeared(self, lines: [Line], outside: Bool, combine: fn(u64, u64) -> u64) -> Grid {
-  var smears = Smears.new(lines)
-  var draft = Draft.new(@width, @height)
-  for strip in 0..draft.strips() {
-    invariant draft.words.size == strip * @height
-    invariant every x in @width..strip * word_bits, y in 0..@height { not draft.is_set(x, y) }
-
-    source = Neighborhood {
-      left: @strip_or_outside(strip - 1),
-      middle: @strip_or_outside(strip),
-      right: @strip_or_outside(strip + 1),
-      height: @height,
-      outside: repeated(outside),
-    }
-
-    smears.apply(source, edit draft.words, combine)
-    draft.end_strip(strip)
-  }
-
-  draft.finish()
-}
-
-// A band of rows has about this many words, so that it stays in the processor's nearest cache. But
-// it needs enough rows to be worth setting up each strip for.
-const band_words = 1024
-const least_band_rows = 128
-
-// Combines, for each position, the bits of this grid that the pattern covers from there. `neutral`
-// is the bit that `op` ignores.
-//
-// This takes about one copy for each run and each length of run, and not one for each bit. Every
-// bit of `band` sums up the `reach` bits that start at it, so one copy of the band applies a whole
-// run, and one copy within it can double its reach.
-fn Grid.gathered(self, pattern: Pattern, op: Op, neutral: Bool) -> Grid {
-  var gathered = Grid.new(@width, @height)
-  if neutral { gathered.fill(@bounds()) }
-  if @has_no_bits() { return gathered }
-  longest = pattern.runs.last() else return gathered
-
-  // The margin is for runs that start to the left of the grid.
-  margin = longest.shortened(@width).length - 1
-  band_rows = max(band_words.ceil_div(@strips), least_band_rows)
-  var band = Grid.new(margin + @width, min(band_rows, @height))
-
-  // The grid's size limits the band's, however large the pattern is.
-  prove band.width < 3 * @width and band.height <= @height
-
-  for top in 0..@height by band.height {
-    band.draw(self, Point { x: margin, y: -top }, :replace)
-    band.fill_outside(Rect { ..@bounds(), x: margin, y: -top }, neutral)
-    var reach = 1
-    for whole_run in pattern.runs {
-      run = whole_run.shortened(@width)
-      while reach < run.length {
-        step = min(reach, run.length - reach)
-        band.copy_within(band.bounds(), Point { x: -step, y: 0 }, op)
-        reach += step
-      }
-
-      gathered.draw(band, Point { x: -margin - run.x, y: top - run.y }, op)
-    }
-  }
-
-  gathered
+// Whether all of the run is in the area when the origin is at (x, y).
+spec fn Run.fits(self, area: Rect, x: Int, y: Int) -> Bool {
+  area.has(x + @x, y + @y) and area.has(x + @x + @length - 1, y + @y)
 }
 
 // Returns a part of the run that does the same to a grid of this width. Its length doesn't depend
@@ -220,8 +147,15 @@ fn Grid.gathered(self, pattern: Pattern, op: Op, neutral: Bool) -> Grid {
 inline fn Run.shortened(self, width: Size) -> Run {
   require width > 0
   claim result.length == min(@length, 2 * width - 1)
-  claim every x: Int, y: Int { x.abs() >= width or result.has(x, y) == @has(x, y) }
+  claim result.is_like(self, width)
 
   length = min(@length, 2 * width - 1)
   Run { x: (1 - width).clamp(@x, @x + @length - length), y: @y, length }
+}
+
+// Whether the two runs have the same positions less than `width` columns from the origin.
+spec fn Run.is_like(self, other: Run, width: Size) -> Bool {
+  @y == other.y
+    and max(@x, 1 - width) == max(other.x, 1 - width)
+    and min(@x + @length, width) == min(other.x + other.length, width)
 }
