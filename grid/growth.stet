@@ -30,7 +30,7 @@ pub fn Grid.shrunk(self, pattern: Pattern, outside: Bool = false) -> Grid {
 }
 
 // Combines, for each position, the bits that a pattern of centered lines covers from there.
-fn Grid.smeared(self, lines: [Line], outside: Bool, combine: fn(u64, u64) -> u64) -> Grid {
+fn Grid.smeared(self, lines: [Line], outside: Bool, combine: pure fn(u64, u64) -> u64) -> Grid {
   var smears = Smears.new(lines)
   var draft = Draft.new(@width, @height)
   for strip in 0..draft.strips() {
