@@ -36,7 +36,9 @@ import ./strips/mirror { mirror_columns, mirror_rows }
 import ./strips/overlap { Overlap }
 import ./strips/plan { Plan }
 import ./strips/small { combine_rows, rotated_row_has_bit, rotated_rows }
-import ./strips/smears { Line, Neighborhood, Smears, Strip, max_reach }
+import ./strips/smears {
+  Line, Neighborhood, Smears, Strip, max_reach, result_has_lines, row_is_smeared,
+}
 import ./strips/span { Span }
 import ./strips/updates { update_rectangle }
 import ./strips/vectors {
@@ -209,6 +211,8 @@ inline fn Grid.strip_mask(self, index: Size) -> u64 {
 
 // Returns a strip. If the grid has none at this index, another stands in with all its bits masked.
 inline fn Grid.strip_or_outside(self, index: Int) -> Strip {
+  claim @has_strip(result, index)
+
   nearest = index.clamp(0, @strips - 1)
   Strip {
     words: @words_from(nearest, 0, @height),

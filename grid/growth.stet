@@ -10,6 +10,13 @@ spec fn Grid.bit_or(self, x: Int, y: Int, outside: Bool) -> Bool {
 // bits beyond the edge are taken to be `outside`.
 pub fn Grid.grown(self, pattern: Pattern, outside: Bool = false) -> Grid {
   claim result.bounds() == @bounds()
+  claim every x in 0..@width, y in 0..@height {
+    result.is_set(x, y)
+      == any dx: Int, dy: Int { pattern.has(dx, dy) and @bit_or(x - dx, y - dy, outside) }
+  } by {
+    runs_cover_the_positions(pattern.reflected(), self, x, y, true, outside)
+    reflection_covers(pattern, pattern.reflected(), self, x, y, outside)
+  }
 
   reflected = pattern.reflected()
   if reflected.centered_lines() is some(lines) { return @smeared(lines, outside, (a, b) => a | b) }
@@ -22,6 +29,13 @@ pub fn Grid.grown(self, pattern: Pattern, outside: Bool = false) -> Grid {
 // this one. The bits beyond the edge are taken to be `outside`.
 pub fn Grid.shrunk(self, pattern: Pattern, outside: Bool = false) -> Grid {
   claim result.bounds() == @bounds()
+  claim every x in 0..@width, y in 0..@height {
+    result.is_set(x, y) == every dx: Int, dy: Int {
+      if pattern.has(dx, dy) { @bit_or(x + dx, y + dy, outside) }
+    }
+  } by {
+    runs_cover_the_positions(pattern, self, x, y, false, outside)
+  }
 
   if pattern.centered_lines() is some(lines) { return @smeared(lines, outside, (a, b) => a & b) }
   var shrunk = @gathered(pattern, :intersect, neutral: true)
@@ -31,11 +45,22 @@ pub fn Grid.shrunk(self, pattern: Pattern, outside: Bool = false) -> Grid {
 
 // Combines, for each position, the bits that a pattern of centered lines covers from there.
 fn Grid.smeared(self, lines: [Line], outside: Bool, combine: pure fn(u64, u64) -> u64) -> Grid {
+  spec value = combine(0, 1) == 1
+
+  claim result.bounds() == @bounds()
+  claim every x in 0..@width, y in 0..@height {
+    (result.is_set(x, y) == value) == @lines_find(lines, x, y, value, outside)
+  }
+
   var smears = Smears.new(lines)
   var draft = Draft.new(@width, @height)
   for strip in 0..draft.strips() {
     invariant draft.words.size == strip * @height
     invariant every x in @width..strip * word_bits, y in 0..@height { not draft.is_set(x, y) }
+    invariant smears.is_for(lines)
+    invariant every x in 0..min(strip * word_bits, @width), y in 0..@height {
+      (draft.is_set(x, y) == value) == @lines_find(lines, x, y, value, outside)
+    }
 
     source = Neighborhood {
       left: @strip_or_outside(strip - 1),
@@ -46,6 +71,19 @@ fn Grid.smeared(self, lines: [Line], outside: Bool, combine: pure fn(u64, u64) -
     }
 
     smears.apply(source, edit draft.words, combine)
+    prove every x in strip * word_bits..min((strip + 1) * word_bits, @width), y in 0..@height {
+      (draft.is_set(x, y) == value) == @lines_find(lines, x, y, value, outside)
+    } by {
+      word = draft.words[strip * @height + y]
+      result_has_lines(smears, lines, source, word, y, x % word_bits, value)
+      prove every line in lines {
+        (bit_at(source.smear(y + line.y, line.reach, value), x % word_bits) == value)
+          == @finds(x - line.reach, y + line.y, 2 * line.reach + 1, value, outside)
+      } by {
+        smear_finds(self, source, x, y + line.y, line.reach, value, outside)
+      }
+    }
+
     draft.end_strip(strip)
   }
 

@@ -7,8 +7,11 @@ pub type Pattern { runs: List<Run> }
   // `gathered` can only lengthen its reach, so the runs are shortest first.
   claim every i in 1..@runs.size { @runs[i - 1].length <= @runs[i].length }
 
+// How far one of a grid's columns or rows is from another.
+type Offset = Int where -(1 << 56) <= it <= 1 << 56
+
 // Positions that are side by side in a row. (x, y) is the leftmost, counted from the origin.
-data Run { x: Int, y: Int, length: Size } where length > 0
+data Run { x: Offset, y: Offset, length: Size } where length > 0
 
 spec fn Pattern.has(self, x: Int, y: Int) -> Bool {
   any run in @runs { run.has(x, y) }
@@ -109,6 +112,12 @@ fn Pattern.reflected(self) -> Pattern {
 // Returns the pattern's rows if they suit `smeared`, as those of most squares, diamonds and discs
 // do.
 fn Pattern.centered_lines(self) -> List<Line>? {
+  claim if result is some(lines) {
+    lines.size == @runs.size and every i, run in @runs {
+      run.y == lines[i].y and run.x == -lines[i].reach and run.length == 2 * lines[i].reach + 1
+    }
+  }
+
   is_suited =
     @runs.all(run => run.length == 1 - 2 * run.x and max(-run.x, run.y.abs()) <= max_reach)
   if @runs.is_empty() or not is_suited { return none }

@@ -91,3 +91,101 @@ proof fn run_is_gathered(
       == (top <= y + run.y < top + band.height and run.covers(grid, x, y, not neutral, neutral))
   }
 }
+
+// Whether a pattern of centered lines covers a bit that is `value` when its origin is at (x, y).
+spec fn Grid.lines_find(self, lines: [Line], x: Int, y: Int, value: Bool, outside: Bool) -> Bool {
+  any line in lines {
+    @finds(x - line.reach, y + line.y, 2 * line.reach + 1, value, outside)
+  }
+}
+
+// Whether this is the grid's strip at an index, which may be beyond its edge.
+spec fn Grid.has_strip(self, strip: Strip, index: Int) -> Bool {
+  every bit in 0..word_bits, y in 0..@height {
+    x = index * word_bits + bit
+    bit_at(strip.mask, bit) == (0 <= x < @width)
+      and (not (0 <= x < @width) or bit_at(strip.words.get(y) else 0, bit) == @is_set(x, y))
+  }
+}
+
+proof fn smear_finds(
+  grid: Grid,
+  source: Neighborhood,
+  x: Size,
+  y: Int,
+  reach: Int,
+  value: Bool,
+  outside: Bool,
+) {
+  spec strip = x / word_bits
+
+  require 0 <= reach <= max_reach, source.height == grid.height, source.outside == repeated(outside)
+  require grid.has_strip(source.left, strip - 1), grid.has_strip(source.middle, strip)
+  require grid.has_strip(source.right, strip + 1)
+
+  claim (bit_at(source.smear(y, reach, value), x % word_bits) == value)
+    == grid.finds(x - reach, y, 2 * reach + 1, value, outside)
+
+  if 0 <= y < grid.height {
+    row_is_smeared(source, y, reach, value, x % word_bits)
+    prove every at in -64..128 {
+      source.bit(at, y) == grid.bit_or(strip * word_bits + at, y, outside)
+    }
+
+    prove every column in x - reach..=x + reach {
+      grid.bit_or(column, y, outside) == source.bit(column - strip * word_bits, y)
+    }
+  } else {
+    prove grid.bit_or(x, y, outside) == outside
+  }
+}
+
+// A pattern covers a bit that is `value` just if one of its runs does, in the grid or beyond it.
+proof fn runs_cover_the_positions(
+  pattern: Pattern,
+  grid: Grid,
+  x: Size,
+  y: Size,
+  value: Bool,
+  outside: Bool,
+) {
+  spec is_covered = any run in pattern.runs { run.covers(grid, x, y, value, outside) }
+
+  claim is_covered == any dx: Int, dy: Int {
+    pattern.has(dx, dy) and grid.bit_or(x + dx, y + dy, outside) == value
+  }
+
+  claim every run in pattern.runs {
+    run.covers(grid, x, y, value, outside)
+      == (run.covers(grid, x, y, value, not value)
+        or (outside == value and not run.fits(grid.bounds(), x, y)))
+  } by {
+    prove grid.bit_or(x + run.x, y + run.y, outside) == outside
+      or grid.bounds().has(x + run.x, y + run.y)
+    prove grid.bit_or(x + run.x + run.length - 1, y + run.y, outside) == outside
+      or grid.bounds().has(x + run.x + run.length - 1, y + run.y)
+  }
+
+  prove every run in pattern.runs, column: Int {
+    if x + run.x <= column < x + run.x + run.length
+        and grid.bit_or(column, y + run.y, outside) == value {
+      pattern.has(column - x, run.y)
+    }
+  }
+}
+
+// A stamp reaches a position just if the reflected pattern, from there, covers the stamp's origin.
+proof fn reflection_covers(
+  pattern: Pattern,
+  reflected: Pattern,
+  grid: Grid,
+  x: Size,
+  y: Size,
+  outside: Bool,
+) {
+  require every dx: Int, dy: Int { reflected.has(dx, dy) == pattern.has(-dx, -dy) }
+  require every dx: Int, dy: Int { pattern.has(dx, dy) == reflected.has(-dx, -dy) }
+  claim (any dx: Int, dy: Int {
+    reflected.has(dx, dy) and grid.bit_or(x + dx, y + dy, outside)
+  }) == any dx: Int, dy: Int { pattern.has(dx, dy) and grid.bit_or(x - dx, y - dy, outside) }
+}

@@ -172,3 +172,19 @@ proof fn picks_add_up(
     == source.smear(top + y + start % pitch - smears.above, start / pitch, value)
   if count > 1 { picks_add_up(smears, source, top, rows, y, count - 1, value) }
 }
+
+pub proof fn result_has_lines(
+  smears: Smears,
+  lines: [Line],
+  source: Neighborhood,
+  word: u64,
+  y: Int,
+  bit: Int,
+  value: Bool,
+) {
+  require smears.is_for(lines), smears.is_result(word, source, y, value)
+  require 0 <= bit < word_bits, bit_at(source.middle.mask, bit)
+  claim (bit_at(word, bit) == value) == any line in lines {
+    bit_at(source.smear(y + line.y, line.reach, value), bit) == value
+  }
+}
