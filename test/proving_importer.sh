@@ -13,13 +13,19 @@ cd user
 stet add "$package" local/bitgrid
 rm -f src/main.tests
 cat > src/main.stet <<'END'
-import local/bitgrid { Grid, Op, Point, Rect }
+import local/bitgrid { Grid, Op, Pattern, Point, Rect }
 
-// A rule of the program's own, which follows from the package's claims.
+// These two have rules of the program's own, which follow from the package's claims.
 fn stamp(edit grid: Grid, shape: Grid, at: Point) {
   claim every x: Int, y: Int { grid.is_set(x, y) or not (old grid).is_set(x, y) }
 
   grid.draw(shape, at)
+}
+
+pub fn thickened(grid: Grid) -> Grid {
+  claim result.bounds() == grid.bounds()
+
+  grid.grown(Pattern.disc(2)).shrunk(Pattern.square(1))
 }
 
 // Makes every call that the README says can't panic.
@@ -42,6 +48,7 @@ fn main() {
   if grid.contains(size, size) { grid.set(size, size, not grid.is_set(at.x, at.y)) }
   Console.print("{grid.count()} {grid.count_in(area)} {grid == shape}")
   Console.print("{grid.touches(shape, at)} {grid.first_contact(shape, at) is none}")
+  Console.print("{Grid.parse(grid.text())} {Grid.from_bytes(size, size, grid.to_bytes())}")
 }
 END
 
