@@ -174,8 +174,6 @@ inline fn Grid.set_word(edit self, index: Size, y: Size, word: u64) {
     is_replaced = x / word_bits == index and row == y
     @is_set(x, row)
       == if is_replaced { bit_at(word, x % word_bits) } else { (old self).is_set(x, row) }
-  } by {
-    strips_are_apart(x / word_bits, index, @height)
   }
 
   @words[index * @height + y] = word

@@ -43,8 +43,6 @@ inline fn BitOrder.store_row(
     if row < y or x / tile_width > column {
       @is_set(bytes, row * row_size, x) == @is_set(old bytes, row * row_size, x)
     }
-  } by {
-    strips_are_apart(row, y, row_size)
   }
 
   @store(edit bytes, y * row_size + column * vector_bytes, bits)
@@ -60,7 +58,6 @@ inline fn BitOrder.store(self, edit bytes: [u8], at: Size, bits: Vector) {
   prove every x in 0..tile_width { @is_set(bytes, at, x) == vector_bit(bits, x) } by {
     bit = x % word_bits / 8 * 8 + if self is :low_first { x % 8 } else { 7 - x % 8 }
     prove vector_bit(bits, x) == bit_at(converted[x / word_bits], bit)
-    prove @is_set(bytes, at, x) == bit_at(converted[x / word_bits], bit)
   }
 }
 

@@ -57,7 +57,6 @@ fn Grid.smeared(self, lines: [Line], outside: Bool, combine: pure fn(u64, u64) -
   for strip in 0..draft.strips() {
     invariant draft.words.size == strip * @height
     invariant every x in @width..strip * word_bits, y in 0..@height { not draft.is_set(x, y) }
-    invariant smears.is_for(lines)
     invariant every x in 0..min(strip * word_bits, @width), y in 0..@height {
       (draft.is_set(x, y) == value) == @lines_find(lines, x, y, value, outside)
     }

@@ -131,12 +131,7 @@ fn Pattern.room_in(self, area: Rect) -> Rect {
   }
 
   var left = area.x, right = area.x + area.width, top = area.y, bottom = area.y + area.height
-  for i, run in @runs {
-    invariant every x: Int, y: Int {
-      (left <= x < right and top <= y < bottom)
-        == (area.has(x, y) and every j in 0..i { @runs[j].fits(area, x, y) })
-    }
-
+  for run in @runs {
     left = max(left, area.x - run.x)
     right = min(right, area.x + area.width - (run.x + run.length - 1))
     top = max(top, area.y - run.y)

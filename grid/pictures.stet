@@ -33,9 +33,6 @@ pub fn Grid.parse(picture: Str) -> Grid fails BadPicture {
   height = lines.find_where(line => line.size != width) else lines.size
   var grid = Grid.new(width, height)
   for y, line in lines {
-    invariant y <= height
-    invariant every row in 0..y { is_all_bits(lines[row]) and grid.has_line(row, lines[row]) }
-
     if y < height and grid.read_line(y, line) { continue }
     x = line.bytes.find_where(byte => byte != '#' and byte != '.') else fail :uneven_line(y + 1)
     fail :unknown_character(y + 1, x + 1)
@@ -66,10 +63,6 @@ simd fn Grid.read_line(edit self, y: Size, line: [u8]) -> Bool {
   for strip in 0..@width / word_bits {
     invariant every x in 0..strip * word_bits {
       line[x] == if @is_set(x, y) { '#' } else { '.' }
-    }
-
-    invariant every x in 0..@width, row in 0..@height {
-      row == y or @is_set(x, row) == (old self).is_set(x, row)
     }
 
     @set_word(strip, y, word_of(line.chunk(strip, word_bits)) else return false)
@@ -145,10 +138,7 @@ inline fn Grid.write_line(self, y: Size, edit line: [Ascii]) {
   claim every x in 0..=@width { line[x] == @character_at(x, y) }
 
   for strip in 0..@strips {
-    invariant every x in 0..min(strip * word_bits, @width) { line[x] == @character_at(x, y) }
-
     word = @strip(strip)[y]
-    proof word_has_its_columns(self, strip, y)
     write_word(word, edit line.chunk(strip, word_bits))
   }
 

@@ -20,17 +20,11 @@ inline fn Grid.tile(self, column: Size, top: Size) -> [Vector; lanes] {
   claim never panics
   claim every x in 0..@strips * word_bits, y in top..min(top + lanes, @height) {
     x / tile_width != column or vector_bit(result[y - top], x % tile_width) == @is_set(x, y)
-  } by {
-    word_has_its_columns(self, x / word_bits, y)
   }
 
   first = column * lanes
   var tile = [[u64(0); lanes]; lanes]
   for i in 0..lanes {
-    invariant every strip in first..min(first + i, @strips), row in 0..lanes {
-      tile[strip - first][row] == stored_word(@words, @height, strip, top + row)
-    }
-
     tile[i] = load(@words, min(first + i, @strips - 1) * @height + top)
   }
 
@@ -77,8 +71,6 @@ inline fn Grid.set_rows(edit self, strip: Size, top: Size, rows: Vector) {
     is_replaced = x / word_bits == strip and top <= y < top + lanes
     @is_set(x, y)
       == if is_replaced { bit_at(rows[y - top], x % word_bits) } else { (old self).is_set(x, y) }
-  } by {
-    strips_are_apart(x / word_bits, strip, @height)
   }
 
   masks = first_lanes(@height - top, @strip_mask(strip))

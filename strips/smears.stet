@@ -2,11 +2,13 @@
 //
 // A word's smear of reach r combines each of its bits with the r bits on either side. A band of the
 // strip is smeared to every reach, and each row of the pattern then picks one of those smears.
+//
+// `combine` is `|` to grow and `&` to shrink. Claims call the bit that it spreads `value`.
 
 part proofs/smears
 
 import ./vectors { Vector, append, lanes, load, prefetch_distance, store, vector_of }
-import ./words { bit_at, blend, is_within, masked, shifts_move_bit, word_bits }
+import ./words { bit_at, blend, is_within, masked, word_bits }
 
 // How far such a pattern may go from its origin, in any direction.
 pub const max_reach = 32
@@ -60,18 +62,19 @@ pub inline fn Smears.apply(
   edit output: List<u64>,
   combine: pure fn(u64, u64) -> u64,
 ) {
+  spec value = combine(0, 1) == 1
+
   claim has_appended(old output, output, source.height, source.middle.mask)
   claim @starts == old @starts and @above == old @above
-  claim every y in 0..source.height {
-    @is_result(output[old output.size + y], source, y, combine(0, 1) == 1)
-  }
+  claim every y in 0..source.height { @is_result(output[old output.size + y], source, y, value) }
 
   for top in 0..source.height by band_rows {
     invariant top % band_rows == 0
       and (top >= source.height or output.size == old output.size + top)
-    invariant has_appended(old output, output, min(top, source.height), source.middle.mask)
+
+    // The bands above this one are finished.
     invariant every y in 0..min(top, source.height) {
-      (old self).is_result(output[old output.size + y], source, y, combine(0, 1) == 1)
+      (old self).is_result(output[old output.size + y], source, y, value)
     }
 
     rows = min(source.height - top, band_rows)
@@ -86,9 +89,9 @@ pub inline fn Smears.apply(
 
     @gather(edit output, rows, source.middle.mask, combine)
     prove every y in top..top + rows {
-      @is_result(output[old output.size + y], source, y, combine(0, 1) == 1)
+      @is_result(output[old output.size + y], source, y, value)
     } by {
-      picks_add_up(self, source, top, rows, y - top, @starts.size, combine(0, 1) == 1)
+      picks_add_up(self, source, top, rows, y - top, @starts.size, value)
     }
   }
 }
@@ -129,17 +132,12 @@ simd fn Smears.smear<reach>(
     left = left_rows.vector_at(y, source.outside)
     middle = middle_rows.vector_at(y, source.outside)
     right = right_rows.vector_at(y, source.outside)
-    smears = smears_of<reach>(left, middle, right, combine)
-    prove every r in 0..=reach, lane in 0..min(lanes, size - y) {
-      smears[r][lane] == source.smear(start + y + lane, r, value)
-    }
-
-    store_smears(edit words, margin + y, smears)
+    store_smears(edit words, margin + y, smears_of<reach>(left, middle, right, combine))
   }
 
   // These rows are beyond the grid's top or bottom.
-  if size == @above + rows + @below { return }
   end = @above + rows + @below
+  if size == end { return }
   for r in 0..reach + 1 {
     invariant source.has_smears(words, reach, start - margin, margin, margin + size, value)
     invariant source.has_smears(words, r - 1, start - margin, 0, end, value)
@@ -164,11 +162,7 @@ inline fn smears_of<reach>(
   }
 
   var smears = [middle; reach + 1]
-  for r in 1..reach + 1 {
-    invariant every done in 0..r, lane in 0..lanes {
-      smears[done][lane] == smeared_word(left[lane], middle[lane], right[lane], done, value)
-    }
-
+  for r in 1..=reach {
     smears[r] = vector_of(lane => {
       from_left = (left[lane] >> (word_bits - r)) | (middle[lane] <<% r)
       from_right = (middle[lane] >> r) | (right[lane] <<% (word_bits - r))

@@ -83,10 +83,6 @@ proof fn run_is_gathered(
   claim after.has_gathered(grid, runs, neutral, top, top + band.height, i + 1)
 
   prove every x in 0..grid.width, y in 0..grid.height {
-    run.covers(grid, x, y, not neutral, neutral) == runs[i].covers(grid, x, y, not neutral, neutral)
-  }
-
-  prove every x in 0..grid.width, y in 0..grid.height {
     (band.bit_or(x + margin + run.x, y + run.y - top, neutral) != neutral)
       == (top <= y + run.y < top + band.height and run.covers(grid, x, y, not neutral, neutral))
   }
@@ -131,12 +127,6 @@ proof fn smear_finds(
     prove every at in -64..128 {
       source.bit(at, y) == grid.bit_or(strip * word_bits + at, y, outside)
     }
-
-    prove every column in x - reach..=x + reach {
-      grid.bit_or(column, y, outside) == source.bit(column - strip * word_bits, y)
-    }
-  } else {
-    prove grid.bit_or(x, y, outside) == outside
   }
 }
 
@@ -160,17 +150,10 @@ proof fn runs_cover_the_positions(
       == (run.covers(grid, x, y, value, not value)
         or (outside == value and not run.fits(grid.bounds(), x, y)))
   } by {
-    prove grid.bit_or(x + run.x, y + run.y, outside) == outside
-      or grid.bounds().has(x + run.x, y + run.y)
-    prove grid.bit_or(x + run.x + run.length - 1, y + run.y, outside) == outside
-      or grid.bounds().has(x + run.x + run.length - 1, y + run.y)
-  }
-
-  prove every run in pattern.runs, column: Int {
-    if x + run.x <= column < x + run.x + run.length
-        and grid.bit_or(column, y + run.y, outside) == value {
-      pattern.has(column - x, run.y)
-    }
+    // A run that doesn't fit has one of its ends outside the grid.
+    (first, last, row) = (x + run.x, x + run.x + run.length - 1, y + run.y)
+    prove grid.bounds().has(first, row) or grid.bit_or(first, row, outside) == outside
+    prove grid.bounds().has(last, row) or grid.bit_or(last, row, outside) == outside
   }
 }
 

@@ -38,15 +38,7 @@ proof fn word_is_smeared(left: u64, middle: u64, right: u64, r: Reach, value: Bo
   claim (bit_at(smeared_word(left, middle, right, r, value), bit) == value)
     == any x in bit - r..=bit + r { bit_of_three(left, middle, right, x) == value }
 
-  prove bit_at(middle, bit) == bit_of_three(left, middle, right, bit)
-
-  if r > 0 {
-    word_is_smeared(left, middle, right, r - 1, value, bit)
-    prove bit_at((left >> (word_bits - r)) | (middle <<% r), bit)
-      == bit_of_three(left, middle, right, bit - r) by bits
-    prove bit_at((middle >> r) | (right <<% (word_bits - r)), bit)
-      == bit_of_three(left, middle, right, bit + r) by bits
-  }
+  if r > 0 { word_is_smeared(left, middle, right, r - 1, value, bit) }
 }
 
 pub spec fn Strip.word(self, y: Int, outside: u64) -> u64 {
@@ -166,10 +158,6 @@ proof fn picks_add_up(
       == smears.finds(source, count, top + y, bit, value)
   }
 
-  start = smears.starts[count - 1]
-  prove (y + start) / pitch == start / pitch and (y + start) % pitch == y + start % pitch
-  prove smears.words[y + start]
-    == source.smear(top + y + start % pitch - smears.above, start / pitch, value)
   if count > 1 { picks_add_up(smears, source, top, rows, y, count - 1, value) }
 }
 
