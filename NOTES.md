@@ -4,6 +4,8 @@
 - **Which contact is "first"?** We take reading order (top row, then leftmost), and give the point in the coordinates of the grid that was asked.
 - **What lies beyond the edge when a shape grows or shrinks?** We take clear bits unless the caller says otherwise, so a shape that meets the edge shrinks from there too. The grid keeps its size.
 - **What if a copy's source rectangle hangs over the source's edge?** That part is clipped, and the destination under it is left alone. It isn't read as clear bits.
+- **Should a grid with no bits survive being written as text?** It doesn't: 3 by 0 is read back as 0 by 0, and 0 by 3 as 0 by 2, since no newline follows the last row. Ending every row with one would keep the height, but change every picture.
+- **May a pattern's origin be outside its shape?** We panic, so a 0 by 0 shape, such as a trimmed blank one, can't be a pattern. The alternative is to accept any origin.
 
 ## Rules that must always hold
 1. A copy never alters a bit outside its clipped destination.

@@ -85,7 +85,7 @@ bench/main.stet times single calls, here with AVX-512.
 | `transposed` | 30 ns | 5 µs | 7 ms | 30 µs |
 | `grown` by a 3 by 3 square | 130 ns | 6 µs | 8 ms | 30 µs |
 
-A long rectangle of only a few rows is the worst shape, since it leaves most of each vector unused. If you can choose, make such a grid tall. Squares, diamonds and discs up to radius 32 are applied in one pass over the grid, and most other patterns take a few times as long.
+A long rectangle of only a few rows is the worst shape, since it leaves most of each vector unused. If you can choose, make such a grid tall. Squares, diamonds and discs up to radius 32 are applied in one pass over the grid, and most other patterns take a few times as long. A pattern may be far larger than the grid, since it costs about one copy for each of its horizontal runs, however long they are.
 
 ## What's proved
 These hold for grids of every size, at every alignment and offset. Claims read a grid's bits by `is_set`.
@@ -95,14 +95,22 @@ These hold for grids of every size, at every alignment and offset. Claims read a
 - **A contact is real, and the first.** `touches` is true exactly if a set bit lies on a set bit. `first_contact` gives the first such position in reading order, and none only if there isn't one.
 - `set`, `fill`, `invert`, `shift`, both flips, `transposed` and `cropped` give every bit its right value. A new grid is clear, and no method changes a grid's size.
 - `bounding_box` holds every set bit, and has one on each of its four edges. `trimmed` crops to it, and so loses none.
-- Of the calls above, only `set` can panic, however far away a rectangle or an offset is.
+- `parse` refuses a picture exactly if its lines are uneven or it has another character, and otherwise sets a bit for each `#`. `text` writes the right character for each bit, with a newline between rows.
+- `from_bytes` refuses just the wrong number of bytes. It reads each bit from its place in either order, and `to_bytes` writes it there, with a row's spare bits clear.
+- None of the calls above can panic, however far away a rectangle or an offset is, except for `set` outside the grid.
+- `grown` sets exactly the bits that the pattern covers when it's stamped on each set bit, and `shrunk` exactly those from which it covers only set bits. Both keep the grid's size, and take the bits beyond the edge to be `outside`.
+- A `Pattern` has exactly the positions of its shape, or of its square, diamond or disc.
 - `Op.of` returns an operation that follows any rule that it's given.
+- Every call ends, if any rule that you pass it does.
 
-The proofs are about calls that end, and say nothing of time or of running out of memory. They're about the source, and not the vector instructions that it's compiled to. That `Grid.filled_by` leaves the padding clear is proved just for the rules that this package passes it, though a rule only ever gives it a Bool.
+The proofs say nothing of how long a call takes, or of running out of memory. They're about the source, and not the vector instructions that it's compiled to.
+
+A claim in your own program, such as `claim never panics`, can rely on these. Its first `stet prove` then takes up to a minute longer. A `must not panic` line doesn't use them, and rejects calls such as `count` and `transposed`, so write the claim instead.
 
 ## What's only tested
-These are compared with plain versions that go one bit at a time, on random grids and at the edges of words and vectors. Their indexes and sums are checked at run time where they aren't proved to be in range.
-- Which bits `grown` and `shrunk` set, and which positions a `Pattern` has. Squares, diamonds and discs are tried at every radius up to 34, and a test checks that those up to 32 take the one-pass path.
-- Which bits `filled_by`, `parse` and `from_bytes` set, what the last two refuse, and what `text` and `to_bytes` write.
+These are compared with plain versions that go one bit at a time, on random grids and at the edges of words and vectors.
+- That `grown`, `shrunk`, `filled_by` and making a `Pattern` don't panic. Their indexes and sums are checked at run time where they aren't proved to be in range.
+- That `filled_by` asks its rule in reading order, and gives each bit its answer.
+- The line, the column and the sizes that a refusal reports.
 
-That each `Op`'s name has the result in the table above is tested for all four pairs of bits. The proved calls are compared with plain versions too, and test/large.stet spot-checks a grid of a billion bits.
+That each `Op`'s name has the result in the table above is tested for all four pairs of bits. Another test checks that squares, diamonds and discs up to radius 32 take the one-pass path. The proved calls are compared with plain versions too, and test/large.stet spot-checks a grid of a billion bits.
