@@ -23,4 +23,4 @@
 - A crop always has its rectangle's size, and is clear where that's outside the grid.
 - A grid with no set bits has no bounding box, and is trimmed to 0 by 0.
 - Growing stamps the pattern as it's drawn, and shrinking keeps the positions where it fits as it's drawn. An empty pattern grows any shape to nothing, and shrinks it to a full grid.
-- A picture with uneven lines or any other character is refused, as are bytes of the wrong length. A row's spare bits are ignored when bytes are read, and written as 0.
+- A picture with uneven lines or any other character is refused, as are bytes of the wrong length. A picture may start with a byte order mark, and end its lines with CR LF. A row's spare bits are ignored when bytes are read, and written as 0.

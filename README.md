@@ -95,7 +95,7 @@ These hold for grids of every size, at every alignment and offset. Claims read a
 - **A contact is real, and the first.** `touches` is true exactly if a set bit lies on a set bit. `first_contact` gives the first such position in reading order, and none only if there isn't one.
 - `set`, `fill`, `invert`, `shift`, both flips, `transposed` and `cropped` give every bit its right value. A new grid is clear, and no method changes a grid's size.
 - `bounding_box` holds every set bit, and has one on each of its four edges. `trimmed` crops to it, and so loses none.
-- `parse` refuses a picture exactly if its lines are uneven or it has another character, and otherwise sets a bit for each `#`. `text` writes the right character for each bit, with a newline between rows.
+- `parse` refuses a picture exactly if its `lines()` are uneven or have a character other than `#` and `.`, and otherwise sets a bit for each `#`. `text` writes the right character for each bit, with a newline between rows.
 - `from_bytes` refuses just the wrong number of bytes. It reads each bit from its place in either order, and `to_bytes` writes it there, with a row's spare bits clear.
 - None of the calls above can panic, however far away a rectangle or an offset is, except for `set` outside the grid.
 - `grown` sets exactly the bits that the pattern covers when it's stamped on each set bit, and `shrunk` exactly those from which it covers only set bits. Both keep the grid's size, and take the bits beyond the edge to be `outside`.
