@@ -34,7 +34,7 @@ x counts from the left and y from the top, both from 0. Rectangles and offsets m
 | Call | What it does |
 |-|-|
 | `Grid.new(width, height)`, `Grid.filled_by(width, height, (x, y) => …)` | Make a grid. The rule is asked once for each bit, in reading order. |
-| `Grid.parse(picture)`, `text()`, `"{grid}"` | Read and write lines of `#` and `.`. `text()` takes half the memory, since interpolating copies the picture. |
+| `Grid.parse(picture)`, `text()`, `"{grid}"` | Read and write lines of `#` and `.`. `text()` takes half the memory, since interpolating copies the picture. A grid with no bits needn't keep its size as text: 0 by 3 is read back as 0 by 2. |
 | `Grid.from_bytes(width, height, bytes, order)`, `to_bytes(order)` | Read and write rows of whole bytes. The order is `:high_first` unless you say `:low_first`. |
 | `width`, `height`, `bounds()`, `contains(x, y)` | Give its size. |
 | `is_set(x, y)`, `set(x, y, value = true)` | Read and write one bit. No bit outside the grid is set, and writing one panics. |
