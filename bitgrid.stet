@@ -15,6 +15,7 @@ part grid/counts
 part grid/crops
 part grid/drafts
 part grid/flips
+part grid/floods
 part grid/growth
 part grid/padding
 part grid/patterns
@@ -26,7 +27,7 @@ part grid/tiles
 part grid/transposition
 
 import masks { bitmask_x64 }
-import ./geometry { Interval, clip, clip_transfer }
+import ./geometry { Interval, Window, clip, clip_transfer }
 import ./operations
 import ./strips/blocks { Block, transpose_block }
 import ./strips/layout {
@@ -47,9 +48,9 @@ import ./strips/vectors {
   vector_bytes, vector_of,
 }
 import ./strips/words {
-  bit_at, first_column, last_column, leading_zeros_are_clear, mask_from, mask_through, masked, ones,
-  ones_below, repeated, rotation_moves_bit, straddle, same_bits_make_the_same_word, with_bit,
-  word_bits, words_for,
+  beside, bit_at, first_column, last_column, leading_zeros_are_clear, mask_from, mask_through,
+  masked, ones, ones_below, repeated, rotation_moves_bit, runs_with, straddle,
+  same_bits_make_the_same_word, with_bit, word_bits, words_for,
 }
 
 pub type Op = operations.Op

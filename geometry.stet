@@ -34,6 +34,13 @@ pub fn clip(start: Int, length: Size, limit: Size) -> Interval? {
   if first < end { Interval { start: first, end } } else { none }
 }
 
+// A rectangle that has been clipped, and has at least one position.
+pub data Window { columns: Interval, rows: Interval }
+
+pub fn Window.contains(self, x: Int, y: Int) -> Bool {
+  @columns.start <= x < @columns.end and @rows.start <= y < @rows.end
+}
+
 // Along one axis, where a copy reads from and what it writes.
 pub data Transfer { from: Size, to: Interval }
 

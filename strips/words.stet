@@ -102,6 +102,29 @@ pub inline fn straddle(left: u64, right: u64, start: Bit) -> u64 {
   (left >> start) | ((right <<% 1) <<% (word_bits - 1 - start))
 }
 
+// Returns the bits that are next to a set bit.
+pub inline fn beside(word: u64) -> u64 { (word <<% 1) | (word >> 1) }
+
+// Returns the runs of a word's set bits that have a seed in them. Each seed has to be a set bit.
+pub inline fn runs_with(word: u64, seeds: u64) -> u64 {
+  if beside(seeds) & word & ~seeds == 0 { return seeds }
+  spread_left(word, spread_right(word, seeds))
+}
+
+// Spreads each seed to the end of its run, which is as far as adding it carries.
+inline fn spread_right(word: u64, seeds: u64) -> u64 { seeds | (word & ~(word +% seeds)) }
+
+// Spreads each seed to the start of its run, twice as far in each step.
+inline fn spread_left(word: u64, seeds: u64) -> u64 {
+  var reached = seeds, passable = word
+  for step in 0..6 {
+    reached |= passable & (reached >> (1 << step))
+    passable &= passable >> (1 << step)
+  }
+
+  reached
+}
+
 // Returns the column of the first set bit of a word, given the word's index in its row.
 pub fn first_column(index: Size, word: u64) -> Int { index * word_bits + word.trailing_zeros() }
 

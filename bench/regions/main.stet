@@ -1,0 +1,84 @@
+// Times the calls on regions, on a map and on awkward shapes. Give a number to change the grids'
+// side from 4,000.
+import bitgrid { Grid, Neighbors, Point, Rect }
+import random
+import extra/timing
+
+// The set bits are the free space around scattered boxes, of which a side of 4,000 has 3,000.
+fn map(side: Size) -> Grid {
+  var rng = random.new(1), grid = Grid.new(side, side)
+  grid.fill(grid.bounds())
+  for _ in 0..side * side * 3 / 16_000 {
+    (x, y) = (1 + rng.below(side), 1 + rng.below(side))
+    grid.fill(Rect { x, y, width: 1 + rng.below(60), height: 1 + rng.below(60) }, false)
+  }
+
+  grid
+}
+
+fn noise(side: Size) -> Grid {
+  var rng = random.new(1)
+  var grid = Grid.from_bytes(side, side, rng.bytes(side * side.ceil_div(8)))
+  grid.fill(Rect { x: 0, y: 0, width: 8, height: 8 })
+  grid
+}
+
+fn snake(side: Size) -> Grid {
+  Grid.filled_by(side, side, (x, y) => x % 2 == 0 or y == if x % 4 == 1 { side - 1 } else { 0 })
+}
+
+fn rings(side: Size) -> Grid {
+  Grid.filled_by(side, side, (x, y) => min(min(x, y), side - 1 - max(x, y)) % 2 == 0)
+}
+
+fn checkerboard(side: Size) -> Grid { Grid.filled_by(side, side, (x, y) => (x + y) % 2 == 0) }
+
+// Clears a region of set bits as a caller would without `flood`, a bit at a time.
+fn flood_by_hand(edit grid: Grid, from: Point) -> Int {
+  var pending: List<Point> = [from], count = 0
+  grid.set(from.x, from.y, false)
+  while pending.pop() is some(Point { x, y }) {
+    count += 1
+    for (column, row) in [(x - 1, y), (x + 1, y), (x, y - 1), (x, y + 1)] {
+      if not grid.is_set(column, row) { continue }
+      grid.set(column, row, false)
+      pending.push(Point { x: column, y: row })
+    }
+  }
+
+  count
+}
+
+fn time_calls(name: Str, grid: Grid, neighbors: Neighbors) {
+  corners = timing.inputs([Point { x: 0, y: 0 }])
+  report = timing.run(timing.Options { time_per_case: 200ms, rounds: 5 }, (edit bench) => {
+    bench.time_with_setup(
+      "flood",
+      corners,
+      at => (copy grid, at),
+      (take pair) => { pair.0.flood(pair.1, false, neighbors) },
+    )
+
+    if neighbors == :sides {
+      bench.time_with_setup(
+        "flood by hand",
+        corners,
+        at => (copy grid, at),
+        (take pair) => { flood_by_hand(edit pair.0, pair.1) },
+      )
+    }
+  })
+
+  Console.print("{name}, by {neighbors.name}\n{report.text()}")
+}
+
+fn main() {
+  side = (Env.args().first() else "4000").to_int() else panic("the side has to be a number")
+  time_calls("A map", map(side), :sides)
+  time_calls("A snake", snake(side), :sides)
+  time_calls("Nested rings", rings(side), :sides)
+  for neighbors in Neighbors.all {
+    time_calls("Noise", noise(side), neighbors)
+    time_calls("A checkerboard", checkerboard(side), neighbors)
+  }
+}
