@@ -23,6 +23,9 @@ part grid/pictures
 part grid/proofs/counts
 part grid/proofs/growth
 part grid/rectangles
+part grid/regions
+part grid/surveys
+part grid/tallies
 part grid/tiles
 part grid/transposition
 

@@ -41,6 +41,8 @@ pub fn Window.contains(self, x: Int, y: Int) -> Bool {
   @columns.start <= x < @columns.end and @rows.start <= y < @rows.end
 }
 
+pub fn Window.corner(self) -> Point { Point { x: @columns.start, y: @rows.start } }
+
 // Along one axis, where a copy reads from and what it writes.
 pub data Transfer { from: Size, to: Interval }
 

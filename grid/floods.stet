@@ -3,33 +3,6 @@
 
 part of bitgrid
 
-// Which bits are next to each other.
-pub type Neighbors = sides | sides_and_corners
-
-// The calls on regions look within this rectangle unless they're given another. It covers any grid.
-const everywhere = Rect { x: 0, y: 0, width: 1 << 56, height: 1 << 56 }
-
-// Gives `value` to the whole region at a point, and returns how many bits changed.
-pub fn Grid.flood(
-  edit self,
-  from: Point,
-  value: Bool = true,
-  neighbors: Neighbors = :sides,
-  within: Rect = everywhere,
-) -> Int {
-  window = @window(within) else return 0
-  if not window.contains(from.x, from.y) or @is_set(from.x, from.y) == value { return 0 }
-  var flood = Flood.new(window, not value, neighbors)
-  flood.flip_region(edit self, from)
-}
-
-// Returns the part of a rectangle that's in the grid.
-fn Grid.window(self, area: Rect) -> Window? {
-  columns = try clip(area.x, area.width, @width)
-  rows = try clip(area.y, area.height, @height)
-  Window { columns, rows }
-}
-
 // Some bits of the word for row y of a strip.
 data Piece { strip: Int, y: Int, bits: u64 }
 
@@ -45,6 +18,9 @@ type Flood {
   span: Span,
   value: Bool,
   neighbors: Neighbors,
+  // The grid that it edits may be an excerpt, which starts here. Positions are the whole grid's.
+  first_strip: Size = 0,
+  top: Size = 0,
   // Sweeps of the current strip go at the front, and the others at the back. With a stack, open
   // space would leave one for every word.
   pending: Deque<Sweep> = Deque(),
@@ -54,9 +30,10 @@ fn Flood.new(window: Window, value: Bool, neighbors: Neighbors) -> Flood {
   Flood { window, span: Span.of(window.columns), value, neighbors }
 }
 
-// Flips the region of an open bit, and returns how many bits it has.
-simd fn Flood.flip_region(edit self, edit grid: Grid, start: Point) -> Int {
-  var count = 0
+// Flips the region of an open bit, and adds it up. Inlining spares a caller the sums that it
+// doesn't read.
+inline fn Flood.flip_region(edit self, edit grid: Grid, start: Point) -> Tally {
+  var tally = Tally.new(start)
   @add_sweep(
     grid,
     Piece { strip: start.x / word_bits, y: start.y, bits: with_bit(0, start.x % word_bits, true) },
@@ -65,12 +42,12 @@ simd fn Flood.flip_region(edit self, edit grid: Grid, start: Point) -> Int {
   while @pending.pop_front() is some(Sweep { seeds: first, dy }) {
     var seeds = first
     while @flip_runs(edit grid, seeds) is some(piece) {
-      count += piece.bits.count_ones()
+      tally.add(piece)
       seeds = @branch(grid, piece, dy)
     }
   }
 
-  count
+  tally
 }
 
 // Flips each run of a word's open bits that has one of the seeds in it, and returns those runs.
@@ -79,7 +56,7 @@ inline fn Flood.flip_runs(self, edit grid: Grid, seeds: Piece) -> Piece? {
   open = @open_bits(grid, strip, y)
   if open & seeds.bits == 0 { return none }
   bits = runs_with(open, open & seeds.bits)
-  grid.set_word(strip, y, grid.words[strip * grid.height + y] ^ bits)
+  grid.set_word(strip - @first_strip, y - @top, @word(grid, strip, y) ^ bits)
   Piece { strip, y, bits }
 }
 
@@ -117,5 +94,9 @@ inline fn Flood.open_bits(self, grid: Grid, strip: Int, y: Int) -> u64 {
     return 0
   }
 
-  masked(grid.words[strip * grid.height + y] ^ repeated(not @value), @span.mask(strip))
+  masked(@word(grid, strip, y) ^ repeated(not @value), @span.mask(strip))
+}
+
+inline fn Flood.word(self, grid: Grid, strip: Size, y: Size) -> u64 {
+  grid.words[(strip - @first_strip) * grid.height + y - @top]
 }

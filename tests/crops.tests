@@ -1,13 +1,6 @@
 import bitgrid { Grid, Point, Rect }
 import random
-import ./samples { any_grid, any_length, any_rect, far_away, set_points }
-
-fn plain_bounding_box(points: [Point]) -> Rect? {
-  xs = points.map(point => point.x)
-  ys = points.map(point => point.y)
-  (x, y) = (try xs.min(), try ys.min())
-  Rect { x, y, width: (try xs.max()) - x + 1, height: (try ys.max()) - y + 1 }
-}
+import ./samples { any_grid, any_length, any_rect, far_away, plain_bounding_box, set_points }
 
 test "cropping to the set bits, worked by hand" {
   grid = Grid.parse(".....\n...#.\n.#...\n.....")

@@ -1,10 +1,13 @@
 // A plain version of regions, which walks one bit at a time, and grids to try it on.
-import bitgrid { Grid, Neighbors, Point, Rect }
+import bitgrid { Grid, Neighbors, Point, Rect, Region }
 import random { Rng }
-import ./samples { any_grid, any_point, any_rect, is_inside }
+import ./samples { any_grid, any_point, any_rect, is_inside, plain_bounding_box }
 
 // Reads a picture that has a slash between its rows.
 pub fn picture(rows: Str) -> Grid { Grid.parse(rows.replace("/", "\n")) }
+
+// A ring, a block and three specks, of which two meet at a corner.
+pub fn ring_and_specks() -> Grid { picture("###...#/#.#..#./###..../....##./#...##.") }
 
 // Returns the points that a chain of neighbors of one value joins to `start`, in reading order.
 pub fn joined_points(grid: Grid, start: Point, neighbors: Neighbors, within: Rect) -> List<Point> {
@@ -29,6 +32,37 @@ pub fn joined_points(grid: Grid, start: Point, neighbors: Neighbors, within: Rec
 
 fn is_in_both(grid: Grid, within: Rect, x: Int, y: Int) -> Bool {
   grid.contains(x, y) and is_inside(within, x, y)
+}
+
+// Returns the points of each region, in reading order.
+pub fn plain_regions(
+  grid: Grid,
+  value: Bool,
+  neighbors: Neighbors,
+  within: Rect,
+) -> List<List<Point>> {
+  var regions = List<List<Point>>(), seen = Grid.new(grid.width, grid.height)
+  for y in 0..grid.height {
+    for x in 0..grid.width {
+      if not is_inside(within, x, y) or grid.is_set(x, y) != value or seen.is_set(x, y) { continue }
+      points = joined_points(grid, Point { x, y }, neighbors, within)
+      seen = with_points(seen, points, true)
+      regions.push(points)
+    }
+  }
+
+  regions
+}
+
+// Describes a region, given its points in reading order.
+pub fn summary(points: [Point]) -> Region? {
+  Region { first: try points.first(), count: points.size, box: try plain_bounding_box(points) }
+}
+
+// A short way to write a region. The box is (x, y, width, height).
+pub fn region(first: (Int, Int), count: Int, box: (Int, Int, Int, Int)) -> Region {
+  (x, y, width, height) = box
+  Region { first: Point { x: first.0, y: first.1 }, count, box: Rect { x, y, width, height } }
 }
 
 pub fn with_points(take grid: Grid, points: [Point], value: Bool) -> Grid {

@@ -59,3 +59,10 @@ pub fn set_points(grid: Grid) -> List<Point> {
 
   points
 }
+
+pub fn plain_bounding_box(points: [Point]) -> Rect? {
+  xs = points.map(point => point.x)
+  ys = points.map(point => point.y)
+  (x, y) = (try xs.min(), try ys.min())
+  Rect { x, y, width: (try xs.max()) - x + 1, height: (try ys.max()) - y + 1 }
+}

@@ -59,6 +59,7 @@ fn time_calls(name: Str, grid: Grid, neighbors: Neighbors) {
       (take pair) => { pair.0.flood(pair.1, false, neighbors) },
     )
 
+    bench.time("regions", corners, _ => grid.regions(true, neighbors))
     if neighbors == :sides {
       bench.time_with_setup(
         "flood by hand",

@@ -1,0 +1,52 @@
+// Connected regions. A region is a largest group of bits of one value that are joined through
+// neighbors. Bits outside a call's rectangle, `within`, count as outside the grid.
+
+part of bitgrid
+
+// Which bits are next to each other.
+pub type Neighbors = sides | sides_and_corners
+
+// A region's first point in reading order, its number of bits and its bounding box.
+pub data Region { first: Point, count: Int, box: Rect }
+
+// The calls on regions look within this rectangle unless they're given another. It covers any grid.
+const everywhere = Rect { x: 0, y: 0, width: 1 << 56, height: 1 << 56 }
+
+// Lists the regions of the bits that have `value`, in reading order of their first points.
+pub fn Grid.regions(
+  self,
+  value: Bool = true,
+  neighbors: Neighbors = :sides,
+  within: Rect = everywhere,
+) -> List<Region> {
+  window = @window(within) else return []
+  var survey = Survey.new(self, window, value, neighbors)
+  var regions = List<Region>(), from = window.corner()
+  while survey.first_open(from) is some(first) {
+    regions.push(survey.take_region(first))
+    from = first
+  }
+
+  regions
+}
+
+// Gives `value` to the whole region at a point, and returns how many bits changed.
+pub simd fn Grid.flood(
+  edit self,
+  from: Point,
+  value: Bool = true,
+  neighbors: Neighbors = :sides,
+  within: Rect = everywhere,
+) -> Int {
+  window = @window(within) else return 0
+  if not window.contains(from.x, from.y) or @is_set(from.x, from.y) == value { return 0 }
+  var flood = Flood.new(window, not value, neighbors)
+  flood.flip_region(edit self, from).count
+}
+
+// Returns the part of a rectangle that's in the grid.
+fn Grid.window(self, area: Rect) -> Window? {
+  columns = try clip(area.x, area.width, @width)
+  rows = try clip(area.y, area.height, @height)
+  Window { columns, rows }
+}

@@ -1,0 +1,35 @@
+// Finding regions without changing their grid, by flooding a copy of part of it.
+
+part of bitgrid
+
+// The excerpt starts at the edge of a strip, so that its words line up with the grid's.
+type Survey { flood: Flood, excerpt: Grid }
+
+fn Survey.new(grid: Grid, window: Window, value: Bool, neighbors: Neighbors) -> Survey {
+  Window { columns, rows } = window
+  first_strip = columns.start / word_bits
+  x = first_strip * word_bits
+  Survey {
+    flood: Flood { ..Flood.new(window, value, neighbors), first_strip, top: rows.start },
+    excerpt: grid.cropped(Rect { x, y: rows.start, width: columns.end - x, height: rows.size() }),
+  }
+}
+
+// Returns the region of an open bit, none of whose bits is open afterward.
+simd fn Survey.take_region(edit self, start: Point) -> Region {
+  @flood.flip_region(edit @excerpt, start).region()
+}
+
+// Returns the first open bit in reading order, given that there's none before `from`.
+fn Survey.first_open(self, from: Point) -> Point? {
+  span = @flood.span
+  for y in from.y..@flood.window.rows.end {
+    start = if y == from.y { from.x / word_bits } else { span.first }
+    for strip in start..span.last + 1 {
+      open = @flood.open_bits(@excerpt, strip, y)
+      if open != 0 { return Point { x: first_column(strip, open), y } }
+    }
+  }
+
+  none
+}
