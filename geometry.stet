@@ -43,6 +43,30 @@ pub fn Window.contains(self, x: Int, y: Int) -> Bool {
 
 pub fn Window.corner(self) -> Point { Point { x: @columns.start, y: @rows.start } }
 
+// Returns the window that has just this point.
+pub fn Window.of(point: Point) -> Window {
+  Point { x, y } = point
+  Window { columns: Interval { start: x, end: x + 1 }, rows: Interval { start: y, end: y + 1 } }
+}
+
+// Moves out each edge that a box inside the window reaches, though not past the limit.
+pub fn Window.widened(self, box: Rect, limit: Window) -> Window {
+  Window {
+    columns: @columns.widened(box.x, box.width, limit.columns),
+    rows: @rows.widened(box.y, box.height, limit.rows),
+  }
+}
+
+// The step grows with the size, so a search that starts again after each one costs about as much as
+// its last try.
+fn Interval.widened(self, start: Int, length: Size, limit: Interval) -> Interval {
+  step = 3 * @size() + 12
+  Interval {
+    start: if start > @start { @start } else { max(@start - step, limit.start) },
+    end: if start < @end - length { @end } else { min(@end + step, limit.end) },
+  }
+}
+
 // Along one axis, where a copy reads from and what it writes.
 pub data Transfer { from: Size, to: Interval }
 

@@ -9,6 +9,9 @@ pub type Neighbors = sides | sides_and_corners
 // A region's first point in reading order, its number of bits and its bounding box.
 pub data Region { first: Point, count: Int, box: Rect }
 
+// The mask is the size of the region's box, and has just the region's bits set.
+pub data PickedRegion { region: Region, mask: Grid }
+
 // The calls on regions look within this rectangle unless they're given another. It covers any grid.
 const everywhere = Rect { x: 0, y: 0, width: 1 << 56, height: 1 << 56 }
 
@@ -28,6 +31,31 @@ pub fn Grid.regions(
   }
 
   regions
+}
+
+// Returns the region at a point, whichever value its bit has.
+pub fn Grid.region_at(
+  self,
+  at: Point,
+  neighbors: Neighbors = :sides,
+  within: Rect = everywhere,
+) -> PickedRegion? {
+  limit = try @window(within)
+  if not limit.contains(at.x, at.y) { return none }
+
+  // Copying the whole grid would make a small region slow. So this starts with a small window, and
+  // widens it until it no longer cuts the region short.
+  var window = Window.of(at).widened(Rect { x: at.x, y: at.y, width: 1, height: 1 }, limit)
+  loop {
+    var survey = Survey.new(self, window, @is_set(at.x, at.y), neighbors)
+    region = survey.take_region(at)
+    wider = window.widened(region.box, limit)
+    if wider == window {
+      return PickedRegion { region, mask: survey.taken(self, region.box) }
+    }
+
+    window = wider
+  }
 }
 
 // Gives `value` to the whole region at a point, and returns how many bits changed.

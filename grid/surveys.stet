@@ -33,3 +33,18 @@ fn Survey.first_open(self, from: Point) -> Point? {
 
   none
 }
+
+// Returns a rectangle of the surveyed grid, with just the bits of the regions that were taken set.
+fn Survey.taken(self, grid: Grid, area: Rect) -> Grid {
+  from = @area()
+  to = Point { x: from.x - area.x, y: from.y - area.y }
+  var mask = Grid.new(area.width, area.height)
+  mask.copy_rect(grid, from, to)
+  mask.draw(@excerpt, to, :xor)
+  mask
+}
+
+// Returns where the excerpt is in the whole grid.
+fn Survey.area(self) -> Rect {
+  Rect { ..@excerpt.bounds(), x: @flood.first_strip * word_bits, y: @flood.top }
+}

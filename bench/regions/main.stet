@@ -60,6 +60,7 @@ fn time_calls(name: Str, grid: Grid, neighbors: Neighbors) {
     )
 
     bench.time("regions", corners, _ => grid.regions(true, neighbors))
+    bench.time("region_at", corners, at => grid.region_at(at, neighbors))
     if neighbors == :sides {
       bench.time_with_setup(
         "flood by hand",
