@@ -72,6 +72,24 @@ pub simd fn Grid.flood(
   flood.flip_region(edit self, from).count
 }
 
+// Lays a mask with its top left corner on `at`. Returns a grid of this one's size, in which just
+// those regions of `value` are set that have a bit under a set bit of the mask.
+pub fn Grid.reached_by(
+  self,
+  mask: Grid,
+  at: Point,
+  value: Bool = true,
+  neighbors: Neighbors = :sides,
+  within: Rect = everywhere,
+) -> Grid {
+  window = @window(within) else return Grid.new(@width, @height)
+  if not @meets(mask, at) { return Grid.new(@width, @height) }
+  var survey = Survey.new(self, window, value, neighbors)
+  area = survey.area()
+  survey.take_regions_under(mask.cropped(Rect { ..area, x: area.x - at.x, y: area.y - at.y }))
+  survey.taken(self, @bounds())
+}
+
 // Returns the part of a rectangle that's in the grid.
 fn Grid.window(self, area: Rect) -> Window? {
   columns = try clip(area.x, area.width, @width)

@@ -20,6 +20,25 @@ simd fn Survey.take_region(edit self, start: Point) -> Region {
   @flood.flip_region(edit @excerpt, start).region()
 }
 
+// Takes each region that has a bit under a set bit of the mask, which is the size of the excerpt.
+fn Survey.take_regions_under(edit self, mask: Grid) {
+  (span, rows) = (@flood.span, @flood.window.rows)
+  for strip in span.first..span.last + 1 {
+    for y in rows.start..rows.end {
+      @take_regions_with(Piece { strip, y, bits: @flood.word(mask, strip, y) })
+    }
+  }
+}
+
+// Takes each region that has one of the seeds in it.
+inline fn Survey.take_regions_with(edit self, seeds: Piece) {
+  loop {
+    open = masked(@flood.open_bits(@excerpt, seeds.strip, seeds.y), seeds.bits)
+    if open == 0 { return }
+    _ = @take_region(Point { x: first_column(seeds.strip, open), y: seeds.y })
+  }
+}
+
 // Returns the first open bit in reading order, given that there's none before `from`.
 fn Survey.first_open(self, from: Point) -> Point? {
   span = @flood.span

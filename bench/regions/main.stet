@@ -50,6 +50,7 @@ fn flood_by_hand(edit grid: Grid, from: Point) -> Int {
 }
 
 fn time_calls(name: Str, grid: Grid, neighbors: Neighbors) {
+  top_row = Grid.filled_by(grid.width, 1, (_, _) => true)
   corners = timing.inputs([Point { x: 0, y: 0 }])
   report = timing.run(timing.Options { time_per_case: 200ms, rounds: 5 }, (edit bench) => {
     bench.time_with_setup(
@@ -61,6 +62,7 @@ fn time_calls(name: Str, grid: Grid, neighbors: Neighbors) {
 
     bench.time("regions", corners, _ => grid.regions(true, neighbors))
     bench.time("region_at", corners, at => grid.region_at(at, neighbors))
+    bench.time("reached_by", corners, at => grid.reached_by(top_row, at, true, neighbors))
     if neighbors == :sides {
       bench.time_with_setup(
         "flood by hand",
