@@ -1,7 +1,7 @@
 # Notes
 
 ## Open questions about the spec
-None.
+- **Should a lone bit survive when specks of fewer than 2 bits are removed with corners?** Case 5 of the ticket on regions says that its grid M then "comes back unchanged". But M's bit at (0, 4) has no set neighbor even by a corner, and case 1 leaves it a region of 1 bit. Keeping it would break rule 8, so we remove it, and keep the rest of M.
 
 ## Rules that must always hold
 1. A copy never alters a bit outside its clipped destination.

@@ -6,6 +6,13 @@ part of bitgrid
 // Which bits are next to each other.
 pub type Neighbors = sides | sides_and_corners
 
+fn Neighbors.opposite(self) -> Neighbors {
+  match self {
+    :sides => :sides_and_corners
+    :sides_and_corners => :sides
+  }
+}
+
 // A region's first point in reading order, its number of bits and its bounding box.
 pub data Region { first: Point, count: Int, box: Rect }
 
@@ -65,7 +72,7 @@ pub simd fn Grid.flood(
   value: Bool = true,
   neighbors: Neighbors = :sides,
   within: Rect = everywhere,
-) -> Int {
+) -> ignorable Int {
   window = @window(within) else return 0
   if not window.contains(from.x, from.y) or @is_set(from.x, from.y) == value { return 0 }
   var flood = Flood.new(window, not value, neighbors)
@@ -88,6 +95,34 @@ pub fn Grid.reached_by(
   area = survey.area()
   survey.take_regions_under(mask.cropped(Rect { ..area, x: area.x - at.x, y: area.y - at.y }))
   survey.taken(self, @bounds())
+}
+
+// Returns the grid without its regions of set bits that have fewer than `min_count` bits.
+pub fn Grid.without_specks(self, min_count: Int, neighbors: Neighbors = :sides) -> Grid {
+  var cleaned = copy self
+  window = @window(everywhere) else return cleaned
+
+  // A list of the regions could take hundreds of times the grid's memory.
+  var survey = Survey.new(self, window, true, neighbors), from = window.corner()
+  while survey.first_open(from) is some(first) {
+    if survey.take_region(first).count < min_count { cleaned.flood(first, false, neighbors) }
+    from = first
+  }
+
+  cleaned
+}
+
+// Returns the grid with each clear region set, unless it has a bit in the first or last row or
+// column. `neighbors` is for the set bits, and clear bits join the other way.
+pub fn Grid.with_holes_filled(self, neighbors: Neighbors = :sides) -> Grid {
+  var border = Grid.new(@width, @height)
+  border.fill_outside(
+    Rect { x: 1, y: 1, width: max(@width - 2, 0), height: max(@height - 2, 0) },
+    true,
+  )
+  var filled = @reached_by(border, Point { x: 0, y: 0 }, false, neighbors.opposite())
+  filled.invert(@bounds())
+  filled
 }
 
 // Returns the part of a rectangle that's in the grid.

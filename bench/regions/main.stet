@@ -63,6 +63,8 @@ fn time_calls(name: Str, grid: Grid, neighbors: Neighbors) {
     bench.time("regions", corners, _ => grid.regions(true, neighbors))
     bench.time("region_at", corners, at => grid.region_at(at, neighbors))
     bench.time("reached_by", corners, at => grid.reached_by(top_row, at, true, neighbors))
+    bench.time("without_specks", corners, _ => grid.without_specks(10, neighbors))
+    bench.time("with_holes_filled", corners, _ => grid.with_holes_filled(neighbors))
     if neighbors == :sides {
       bench.time_with_setup(
         "flood by hand",
