@@ -20,12 +20,17 @@ part grid/growth
 part grid/padding
 part grid/patterns
 part grid/pictures
+part grid/proofs/chains
 part grid/proofs/counts
+part grid/proofs/floods
 part grid/proofs/growth
+part grid/proofs/sizes
+part grid/proofs/surveys
 part grid/rectangles
 part grid/regions
 part grid/surveys
 part grid/tallies
+part grid/terrains
 part grid/tiles
 part grid/transposition
 
@@ -51,8 +56,8 @@ import ./strips/vectors {
   vector_bytes, vector_of,
 }
 import ./strips/words {
-  beside, bit_at, first_column, last_column, leading_zeros_are_clear, mask_from, mask_through,
-  masked, ones, ones_below, repeated, rotation_moves_bit, runs_with, straddle,
+  bit_at, first_column, last_column, leading_zeros_are_clear, mask_from, mask_through, masked, ones,
+  ones_below, repeated, rotation_moves_bit, runs_with, spreads_through_runs, straddle, thickened,
   same_bits_make_the_same_word, with_bit, word_bits, words_for,
 }
 

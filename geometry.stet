@@ -41,7 +41,17 @@ pub fn Window.contains(self, x: Int, y: Int) -> Bool {
   @columns.start <= x < @columns.end and @rows.start <= y < @rows.end
 }
 
+pub fn Window.rect(self) -> Rect {
+  Rect { x: @columns.start, y: @rows.start, width: @columns.size(), height: @rows.size() }
+}
+
 pub fn Window.corner(self) -> Point { Point { x: @columns.start, y: @rows.start } }
+
+pub spec fn Window.is_in(self, other: Window) -> Bool {
+  other.contains(@columns.start, @rows.start) and other.contains(@columns.end - 1, @rows.end - 1)
+}
+
+pub spec fn Window.girth(self) -> Int { @columns.size() + @rows.size() }
 
 // Returns the window that has just this point.
 pub fn Window.of(point: Point) -> Window {

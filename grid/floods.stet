@@ -3,14 +3,44 @@
 
 part of bitgrid
 
-// Some bits of the word for row y of a strip.
+// Some bits of the word for row y of a strip. It may be just outside the grid.
 data Piece { strip: Int, y: Int, bits: u64 }
+
+spec fn Piece.has(self, x: Int, y: Int) -> Bool {
+  @spans(x, y) and bit_at(@bits, x - @strip * word_bits)
+}
+
+// Whether a position is in the piece's word.
+spec fn Piece.spans(self, x: Int, y: Int) -> Bool {
+  y == @y and 0 <= x - @strip * word_bits < word_bits
+}
+
+// Whether a position is one of the piece's, or a neighbor of one.
+spec fn Piece.is_near(self, neighbors: Neighbors, x: Int, y: Int) -> Bool {
+  (neighbors.allow(0, y - @y) and @has(x, @y))
+    or (neighbors.allow(1, y - @y) and (@has(x - 1, @y) or @has(x + 1, @y)))
+}
+
+inline fn Piece.first(self) -> Point {
+  proved require @is_real()
+  claim @has(result.x, result.y)
+  claim every x: Int, y: Int {
+    if @has(x, y) { x >= result.x }
+  }
+
+  Point { x: first_column(@strip, @bits), y: @y }
+}
 
 // A flood goes up or down a strip for as long as it can. Keeping to one direction lets it widen to
 // whole words, and takes it through memory in order.
 data Sweep { seeds: Piece, dy: Step }
 
 type Step = Int where it == -1 or it == 1
+
+spec fn has_seed(sweeps: Deque<Sweep>, x: Int, y: Int) -> Bool {
+  opaque
+  any sweep in sweeps.items() { sweep.seeds.has(x, y) }
+}
 
 // Flips regions of the bits in a window that have `value`. Those that it has yet to flip are open.
 type Flood {
@@ -21,75 +51,243 @@ type Flood {
   // The grid that it edits may be an excerpt, which starts here. Positions are the whole grid's.
   first_strip: Size = 0,
   top: Size = 0,
-  // Sweeps of the current strip go at the front, and the others at the back. With a stack, open
-  // space would leave one for every word.
-  pending: Deque<Sweep> = Deque(),
-}
+} where first_strip <= span.first and top <= window.rows.start
+  claim @span.is_for(@window.columns)
 
 fn Flood.new(window: Window, value: Bool, neighbors: Neighbors) -> Flood {
   Flood { window, span: Span.of(window.columns), value, neighbors }
 }
 
+// Whether a grid has all of the window.
+spec fn Flood.fits(self, grid: Grid) -> Bool {
+  @window.columns.end <= @first_strip * word_bits + grid.width
+    and @window.rows.end <= @top + grid.height
+}
+
+spec fn Flood.terrain(self, grid: Grid) -> Terrain {
+  Terrain {
+    ..grid.terrain(@value, @neighbors, @window.rect()),
+    left: @first_strip * word_bits,
+    top: @top,
+  }
+}
+
 // Flips the region of an open bit, and adds it up. Inlining spares a caller the sums that it
-// doesn't read.
-inline fn Flood.flip_region(edit self, edit grid: Grid, start: Point) -> Tally {
+// doesn't read. `pending` is scratch space.
+inline fn Flood.flip_region(
+  self,
+  edit grid: Grid,
+  start: Point,
+  edit pending: Deque<Sweep>,
+) -> Tally {
+  spec before = @terrain(old grid)
+
+  proved require @fits(grid), before.has(start.x, start.y), pending.size == 0
+  claim never panics
+  claim pending.size == 0 and grid.width == old grid.width and grid.height == old grid.height
+  claim every x: Int, y: Int {
+    (@terrain(grid).is_set(x, y) != before.is_set(x, y)) == before.joins(start, x, y)
+  }
+
+  claim result.describes(before, start) and @terrain(grid).count() < before.count()
+
+  first_bit = with_bit(0, start.x % word_bits, true)
+  var sweep = Sweep {
+    seeds: Piece { strip: start.x / word_bits, y: start.y, bits: first_bit },
+    dy: 1,
+  }
+
   var tally = Tally.new(start)
-  @add_sweep(
-    grid,
-    Piece { strip: start.x / word_bits, y: start.y, bits: with_bit(0, start.x % word_bits, true) },
-    1,
-  )
-  while @pending.pop_front() is some(Sweep { seeds: first, dy }) {
-    var seeds = first
-    while @flip_runs(edit grid, seeds) is some(piece) {
+  proof flood_starts(before, start, pending, sweep.seeds, tally)
+  loop {
+    invariant grid.width == old grid.width and grid.height == old grid.height
+    invariant is_flooding(before, @terrain(grid), start, pending, sweep.seeds)
+    invariant tally.is_partway(before, @terrain(grid), start)
+    decreases (@terrain(grid).count(), pending.size)
+
+    spec (now, waiting, seeds, counted) = (@terrain(grid), pending, sweep.seeds, tally)
+    if @runs_at(grid, sweep.seeds) is some(piece) {
+      proof runs_are_in_the_region(
+        before,
+        now,
+        start,
+        pending,
+        seeds,
+        Piece { ..seeds, bits: @open_bits(grid, seeds.strip, seeds.y) },
+        piece,
+      )
+      @flip(edit grid, piece)
+      proof flip_lowers_the_count(now, @terrain(grid), piece)
       tally.add(piece)
-      seeds = @branch(grid, piece, dy)
+      sweep.seeds = @branch(grid, piece, sweep.dy, edit pending)
+      proof {
+        flip_keeps_flooding(
+          before,
+          now,
+          @terrain(grid),
+          start,
+          waiting,
+          seeds,
+          piece,
+          pending,
+          sweep.seeds,
+        )
+        tally_keeps_up(before, now, @terrain(grid), start, counted, piece, tally)
+      }
+    } else {
+      proof if pending.size == 0 { flood_ends(before, now, start, pending, seeds, tally) }
+      sweep = next_sweep(edit pending) else return tally
+    }
+  }
+}
+
+inline fn next_sweep(edit pending: Deque<Sweep>) -> Sweep? {
+  claim (result is none) == (old pending.size == 0) and pending.size == max(old pending.size - 1, 0)
+  claim every x: Int, y: Int {
+    has_seed(old pending, x, y)
+      == (has_seed(pending, x, y) or (result is some(sweep) and sweep.seeds.has(x, y)))
+  }
+
+  pending.pop_front()
+}
+
+// Returns the runs of a word's open bits that have one of the seeds in them.
+inline fn Flood.runs_at(self, grid: Grid, seeds: Piece) -> Piece? {
+  spec terrain = @terrain(grid)
+
+  proved require @fits(grid)
+  claim every x: Int, y: Int {
+    if seeds.has(x, y) and terrain.has(x, y) { result is some(piece) and piece.has(x, y) }
+  }
+
+  claim if result is some(piece) {
+    open = @open_bits(grid, seeds.strip, seeds.y)
+    piece == Piece { ..seeds, bits: runs_with(open, seeds.bits) } and piece.is_real()
+  }
+
+  claim every x: Int, y: Int {
+    if result is some(piece) and piece.spans(x, y) {
+      piece.has(x, y) == (terrain.has(x, y) and piece.is_near(@neighbors, x, y))
     }
   }
 
-  tally
+  open = @open_bits(grid, seeds.strip, seeds.y)
+  if masked(open, seeds.bits) == 0 { return none }
+  Piece { ..seeds, bits: runs_with(open, seeds.bits) }
 }
 
-// Flips each run of a word's open bits that has one of the seeds in it, and returns those runs.
-inline fn Flood.flip_runs(self, edit grid: Grid, seeds: Piece) -> Piece? {
-  Piece { strip, y, .. } = seeds
-  open = @open_bits(grid, strip, y)
-  if open & seeds.bits == 0 { return none }
-  bits = runs_with(open, open & seeds.bits)
-  grid.set_word(strip - @first_strip, y - @top, @word(grid, strip, y) ^ bits)
-  Piece { strip, y, bits }
-}
+// Whether the piece has a bit, and is where a grid could be.
+spec fn Piece.is_real(self) -> Bool { @bits != 0 and 0 <= @strip < 1 << 50 and 0 <= @y < 1 << 56 }
 
-// Leaves sweeps pending for a piece's open neighbors, except for those that are ahead of it, which
-// it returns.
-inline fn Flood.branch(edit self, grid: Grid, piece: Piece, dy: Step) -> Piece {
+inline fn Flood.flip(self, edit grid: Grid, piece: Piece) {
+  proved require @fits(grid), piece.is_real(), @terrain(grid).has_piece(piece)
+  claim @terrain(old grid).flips_to(@terrain(grid), piece)
+
   Piece { strip, y, bits } = piece
-  if bit_at(bits, 0) {
-    @cross(grid, Piece { strip: strip - 1, y, bits: 1 << (word_bits - 1) }, dy)
+  prove piece.has(first_column(strip, bits), y)
+  proof word_has_its_columns(grid, strip - @first_strip, y - @top)
+  grid.set_word(strip - @first_strip, y - @top, @word(grid, strip, y) ^ bits)
+}
+
+// Leaves sweeps pending for a piece's open neighbors in other words, except for those that are
+// ahead of it, which it returns.
+inline fn Flood.branch(
+  self,
+  grid: Grid,
+  piece: Piece,
+  dy: Step,
+  edit pending: Deque<Sweep>,
+) -> Piece {
+  proved require @fits(grid), piece.is_real()
+  claim every x: Int, y: Int { has_seed(pending, x, y) or not has_seed(old pending, x, y) }
+  claim every x: Int, y: Int {
+    if has_seed(pending, x, y) or result.has(x, y) {
+      has_seed(old pending, x, y) or piece.is_near(@neighbors, x, y)
+    } else {
+      piece.spans(x, y) or not (piece.is_near(@neighbors, x, y) and @terrain(grid).has(x, y))
+    }
   }
 
-  if bit_at(bits, word_bits - 1) { @cross(grid, Piece { strip: strip + 1, y, bits: 1 }, dy) }
-  near = if @neighbors == :sides { bits } else { bits | beside(bits) }
-  @add_sweep(grid, Piece { strip, y: y - dy, bits: near }, -dy, is_next: true)
+  Piece { strip, y, bits } = piece
+  if bit_at(bits, 0) {
+    @cross(grid, Piece { strip: strip - 1, y, bits: mask_from(word_bits - 1) }, dy, edit pending)
+  }
+
+  if bit_at(bits, word_bits - 1) {
+    @cross(grid, Piece { strip: strip + 1, y, bits: mask_through(0) }, dy, edit pending)
+  }
+
+  near = if @neighbors == :sides { bits } else { thickened(bits) }
+  @add_sweep(
+    grid,
+    Sweep { seeds: Piece { strip, y: y - dy, bits: near }, dy: -dy },
+    edit pending,
+    is_next: true,
+  )
   Piece { strip, y: y + dy, bits: near }
 }
 
 // Crosses into a strip, by a bit in its first or last column.
-inline fn Flood.cross(edit self, grid: Grid, edge: Piece, dy: Step) {
-  @add_sweep(grid, edge, dy)
+inline fn Flood.cross(self, grid: Grid, edge: Piece, dy: Step, edit pending: Deque<Sweep>) {
+  proved require @fits(grid), 0 <= edge.y < 1 << 56
+  claim every x: Int, y: Int {
+    is_added = edge.has(x, edge.y) and @neighbors.allow(1, y - edge.y) and @terrain(grid).has(x, y)
+    has_seed(pending, x, y) == (has_seed(old pending, x, y) or is_added)
+  }
+
+  @add_sweep(grid, Sweep { seeds: edge, dy }, edit pending)
   if @neighbors == :sides_and_corners {
-    @add_sweep(grid, Piece { ..edge, y: edge.y - 1 }, dy)
-    @add_sweep(grid, Piece { ..edge, y: edge.y + 1 }, dy)
+    @add_sweep(grid, Sweep { seeds: Piece { ..edge, y: edge.y - 1 }, dy }, edit pending)
+    @add_sweep(grid, Sweep { seeds: Piece { ..edge, y: edge.y + 1 }, dy }, edit pending)
   }
 }
 
-inline fn Flood.add_sweep(edit self, grid: Grid, seeds: Piece, dy: Step, is_next: Bool = false) {
-  if @open_bits(grid, seeds.strip, seeds.y) & seeds.bits == 0 { return }
-  sweep = Sweep { seeds, dy }
-  if is_next { @pending.push_front(sweep) } else { @pending.push_back(sweep) }
+// Sweeps of the current strip go next, and the others last. With a stack, open space would leave
+// one pending for every word.
+inline fn Flood.add_sweep(
+  self,
+  grid: Grid,
+  sweep: Sweep,
+  edit pending: Deque<Sweep>,
+  is_next: Bool = false,
+) {
+  proved require @fits(grid)
+  claim every x: Int, y: Int {
+    is_added = sweep.seeds.has(x, y) and @terrain(grid).has(x, y)
+    has_seed(pending, x, y) == (has_seed(old pending, x, y) or is_added)
+  }
+
+  seeds = @open_part(grid, sweep.seeds)
+  if seeds.bits != 0 { enqueue(edit pending, Sweep { ..sweep, seeds }, is_next) }
+}
+
+inline fn enqueue(edit pending: Deque<Sweep>, sweep: Sweep, is_next: Bool) {
+  claim every x: Int, y: Int {
+    has_seed(pending, x, y) == (has_seed(old pending, x, y) or sweep.seeds.has(x, y))
+  }
+
+  if is_next { pending.push_front(sweep) } else { pending.push_back(sweep) }
+}
+
+inline fn Flood.open_part(self, grid: Grid, piece: Piece) -> Piece {
+  proved require @fits(grid)
+  claim every x: Int, y: Int {
+    result.has(x, y) == (piece.has(x, y) and @terrain(grid).has(x, y))
+  }
+
+  Piece { ..piece, bits: masked(@open_bits(grid, piece.strip, piece.y), piece.bits) }
 }
 
 inline fn Flood.open_bits(self, grid: Grid, strip: Int, y: Int) -> u64 {
+  proved require @fits(grid)
+  claim never panics
+  claim result == 0 or Piece { strip, y, bits: result }.is_real()
+  claim every x: Int {
+    if 0 <= x - strip * word_bits < word_bits {
+      bit_at(result, x - strip * word_bits) == @terrain(grid).has(x, y)
+    }
+  }
+
   if not (@span.first <= strip <= @span.last and @window.rows.start <= y < @window.rows.end) {
     return 0
   }
@@ -98,5 +296,12 @@ inline fn Flood.open_bits(self, grid: Grid, strip: Int, y: Int) -> u64 {
 }
 
 inline fn Flood.word(self, grid: Grid, strip: Size, y: Size) -> u64 {
+  proved require @fits(grid), @span.first <= strip <= @span.last, @window.rows.has(y)
+  claim never panics
+  claim every bit in 0..word_bits {
+    bit_at(result, bit) == @terrain(grid).is_set(strip * word_bits + bit, y)
+  }
+
+  proof word_has_its_columns(grid, strip - @first_strip, y - @top)
   grid.words[(strip - @first_strip) * grid.height + y - @top]
 }

@@ -102,13 +102,68 @@ pub inline fn straddle(left: u64, right: u64, start: Bit) -> u64 {
   (left >> start) | ((right <<% 1) <<% (word_bits - 1 - start))
 }
 
-// Returns the bits that are next to a set bit.
-pub inline fn beside(word: u64) -> u64 { (word <<% 1) | (word >> 1) }
+// Also sets the bits that are next to a set bit.
+pub inline fn thickened(word: u64) -> u64 {
+  claim every bit in 0..64 { bit_at(result, bit) == is_near(word, bit) }
 
-// Returns the runs of a word's set bits that have a seed in them. Each seed has to be a set bit.
+  word | (word <<% 1) | (word >> 1)
+}
+
+// Whether this bit is set, or one that's next to it.
+pub spec fn is_near(word: u64, bit: Bit) -> Bool {
+  bit_at(word, bit) or (bit > 0 and bit_at(word, bit - 1)) or (bit < 63 and bit_at(word, bit + 1))
+}
+
+// Returns the runs of a word's set bits that have a seed in them.
 pub inline fn runs_with(word: u64, seeds: u64) -> u64 {
-  if beside(seeds) & word & ~seeds == 0 { return seeds }
-  spread_left(word, spread_right(word, seeds))
+  claim (result == 0) == (word & seeds == 0)
+  claim every bit in 0..64 {
+    bit_at(result, bit) == (bit_at(word, bit) and (bit_at(seeds, bit) or is_near(result, bit)))
+  }
+
+  found = word & seeds
+  if thickened(found) & word == found { return found }
+  spread_left(word, spread_right(word, found))
+}
+
+// What's true of the seeds, and passes between set bits that are side by side, is true of their
+// runs.
+pub proof fn spreads_through_runs(word: u64, seeds: u64, holds: fn(Int) -> Bool) {
+  require every bit in 0..64 {
+    if bit_at(word, bit) and (bit_at(seeds, bit) or holds(bit - 1) or holds(bit + 1)) { holds(bit) }
+  }
+
+  claim every bit in 0..64 {
+    if bit_at(runs_with(word, seeds), bit) { holds(bit) }
+  }
+
+  right = spread_right(word, word & seeds)
+  both = spread_left(word, right)
+  spreading_takes_single_steps(word, seeds)
+  prove every bit in 0..64 {
+    if bit_at(right, bit) { holds(bit) }
+  }
+
+  prove every bit in 0..64 {
+    if bit_at(both, bit) { holds(bit) }
+  }
+}
+
+proof fn spreading_takes_single_steps(word: u64, seeds: u64) {
+  spec right = spread_right(word, word & seeds)
+  spec both = spread_left(word, right)
+
+  claim every bit in 0..64 {
+    if bit_at(right, bit) {
+      bit_at(word, bit) and (bit_at(seeds, bit) or (bit > 0 and bit_at(right, bit - 1)))
+    }
+  }
+
+  claim every bit in 0..64 {
+    if bit_at(both, bit) {
+      bit_at(word, bit) and (bit_at(right, bit) or (bit < 63 and bit_at(both, bit + 1)))
+    }
+  }
 }
 
 // Spreads each seed to the end of its run, which is as far as adding it carries.
