@@ -12,10 +12,12 @@ stet new user tool empty
 cd user
 stet add "$package" local/bitgrid
 rm -f src/main.tests
-sed 's|^import bitgrid|import local/bitgrid|' "$package/test/large.stet" > src/main.stet
 
-stet prove -v > ../report 2>&1 || { cat ../report; exit 1; }
-if grep '^deps/.*: proved' ../report; then
-  echo "The program had to prove those claims of the package."
-  exit 1
-fi
+for source in large large_regions; do
+  sed 's|^import bitgrid|import local/bitgrid|' "$package/test/$source.stet" > src/main.stet
+  stet prove -v > ../report 2>&1 || { cat ../report; exit 1; }
+  if grep '^deps/.*: proved' ../report; then
+    echo "The program had to prove those claims of the package."
+    exit 1
+  fi
+done
