@@ -58,7 +58,7 @@ import ./strips/vectors {
 import ./strips/words {
   bit_at, first_column, last_column, leading_zeros_are_clear, mask_from, mask_through, masked, ones,
   ones_below, repeated, rotation_moves_bit, runs_with, spreads_through_runs, straddle, thickened,
-  same_bits_make_the_same_word, with_bit, word_bits, words_for,
+  same_bits_make_the_same_word, with_bit, without_first_bit, word_bits, words_for,
 }
 
 pub type Op = operations.Op

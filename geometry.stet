@@ -51,7 +51,8 @@ pub spec fn Window.is_in(self, other: Window) -> Bool {
   other.contains(@columns.start, @rows.start) and other.contains(@columns.end - 1, @rows.end - 1)
 }
 
-pub spec fn Window.girth(self) -> Int { @columns.size() + @rows.size() }
+// Returns its width plus its height.
+pub fn Window.girth(self) -> Int { @columns.size() + @rows.size() }
 
 // Returns the window that has just this point.
 pub fn Window.of(point: Point) -> Window {

@@ -31,6 +31,13 @@ inline fn Piece.first(self) -> Point {
   Point { x: first_column(@strip, @bits), y: @y }
 }
 
+inline fn Piece.without_first(self) -> Piece {
+  proved require @is_real()
+  claim every x: Int, y: Int { result.has(x, y) == (@has(x, y) and x != @first().x) }
+
+  Piece { ..self, bits: without_first_bit(@bits) }
+}
+
 // A flood goes up or down a strip for as long as it can. Keeping to one direction lets it widen to
 // whole words, and takes it through memory in order.
 data Sweep { seeds: Piece, dy: Step }
@@ -103,7 +110,7 @@ inline fn Flood.flip_region(
     invariant grid.width == old grid.width and grid.height == old grid.height
     invariant is_flooding(before, @terrain(grid), start, pending, sweep.seeds)
     invariant tally.is_partway(before, @terrain(grid), start)
-    decreases (@terrain(grid).count(), pending.size)
+    decreases (Int.max_value() - tally.count, pending.size)
 
     spec (now, waiting, seeds, counted) = (@terrain(grid), pending, sweep.seeds, tally)
     if @runs_at(grid, sweep.seeds) is some(piece) {

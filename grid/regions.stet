@@ -81,7 +81,7 @@ pub fn Grid.regions(
       }
     }
 
-    decreases survey.rest().count()
+    decreases Int.max_value() - regions.size
 
     regions.push(next)
   }
@@ -118,12 +118,12 @@ pub fn Grid.region_at(
   var window = Window.of(at).widened(Rect { x: at.x, y: at.y, width: 1, height: 1 }, limit)
   loop {
     invariant window.is_in(limit) and window.contains(at.x, at.y)
-    decreases limit.girth() - window.girth()
+    decreases Int.max_value() - window.girth()
 
     var survey = try Survey.of(self, @is_set(at.x, at.y), neighbors, window.rect())
     region = survey.take_region(at)
     wider = window.widened(region.box, limit)
-    if wider == window {
+    if wider.girth() <= window.girth() {
       proof window_has_the_region(terrain, window, at, region)
       return PickedRegion { region, mask: survey.taken(self, region.box) }
     }
@@ -204,7 +204,7 @@ pub fn Grid.without_specks(self, min_count: Int, neighbors: Neighbors = :sides) 
 
   // A list of the regions could take hundreds of times the grid's memory.
   var survey = Survey.of(self, true, neighbors, everywhere) else return cleaned
-  while survey.next_region() is some(region) {
+  for taken in 0..@width * @height + 1 {
     invariant survey.terrain == terrain and cleaned.width == @width and cleaned.height == @height
     invariant every x: Int, y: Int {
       cleaned.is_set(x, y)
@@ -212,8 +212,9 @@ pub fn Grid.without_specks(self, min_count: Int, neighbors: Neighbors = :sides) 
           and (survey.rest().has(x, y) or terrain.count_at(Point { x, y }) >= min_count))
     }
 
-    decreases survey.rest().count()
+    invariant survey.rest().count() <= @width * @height - taken
 
+    region = survey.next_region() else break
     proof {
       region_has_one_count(terrain, region.first)
       region_is_in_its_terrain(terrain, region.first)

@@ -172,13 +172,16 @@ inline fn Survey.take_regions_with(edit self, seeds: Piece) {
   claim @follows(old self) and @has_only_taken_with(before, seeds)
   claim every x: Int, y: Int { not (@rest().has(x, y) and seeds.has(x, y)) }
 
-  loop {
+  var open = @flood.open_part(@excerpt, seeds)
+  while open.bits != 0 {
     invariant @follows(old self) and @has_only_taken_with(before, seeds)
-    decreases @rest().count()
+    invariant open.bits == 0 or open.is_real()
+    invariant every x: Int, y: Int { open.has(x, y) == (seeds.has(x, y) and @rest().has(x, y)) }
+    decreases open.bits
 
-    open = @flood.open_part(@excerpt, seeds)
-    if open.bits == 0 { return }
+    proof region_has_its_start(@terrain, open.first())
     _ = @take_region(open.first())
+    open = @flood.open_part(@excerpt, open.without_first())
   }
 }
 

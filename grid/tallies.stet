@@ -3,7 +3,7 @@
 part of bitgrid
 
 // The box's top row is that of the first point. Its other edges are inside it too.
-type Tally { first: Point, count: Int, left: Int, right: Int, bottom: Int }
+type Tally { first: Point, count: Size, left: Int, right: Int, bottom: Int }
   claim 0 <= @left <= @right < 1 << 56 and 0 <= @first.y <= @bottom < 1 << 56
 
 // Whether a position is in the box, and not before the first point.

@@ -102,6 +102,15 @@ pub inline fn straddle(left: u64, right: u64, start: Bit) -> u64 {
   (left >> start) | ((right <<% 1) <<% (word_bits - 1 - start))
 }
 
+pub inline fn without_first_bit(word: u64) -> u64 {
+  claim word == 0 or result < word
+  claim every bit in 0..64 {
+    bit_at(result, bit) == (bit_at(word, bit) and bit != word.trailing_zeros())
+  }
+
+  word & (word -% 1)
+}
+
 // Also sets the bits that are next to a set bit.
 pub inline fn thickened(word: u64) -> u64 {
   claim every bit in 0..64 { bit_at(result, bit) == is_near(word, bit) }

@@ -21,3 +21,12 @@ for source in large large_regions; do
     exit 1
   fi
 done
+
+# Nor may it take a claim to show that a loop ends, or `stet add` spends minutes on proofs.
+{ echo "must terminate"; cat src/main.stet; } > ../main.stet
+mv ../main.stet src/main.stet
+stet check -v > ../report 2>&1 || { cat ../report; exit 1; }
+if grep -e 'to show that this ends' -e 'may-not-terminate' ../report; then
+  echo "The program can't see that those loops end."
+  exit 1
+fi

@@ -6,7 +6,9 @@ part of bitgrid
 spec fn Terrain.count(self) -> Int {
   opaque
 
-  claim 0 <= result <= 1 << 54 by { count_is_within_area(@bounds(), (x, y) => @has(x, y)) }
+  claim 0 <= result <= @grid.width * @grid.height <= 1 << 54 by {
+    count_is_within_area(@bounds(), (x, y) => @has(x, y))
+  }
 
   count_where(@bounds(), (x, y) => @has(x, y))
 }
