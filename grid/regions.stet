@@ -53,15 +53,6 @@ pub fn Grid.regions(
     joined_bits_share_a_region(terrain, result[j].first, Point { x, y })
   }
 
-  // Two bits share a region exactly if a chain joins them.
-  claim every region in result, bit: Point, x: Int, y: Int {
-    if terrain.joins(region.first, bit.x, bit.y) {
-      terrain.joins(region.first, x, y) == terrain.joins(bit, x, y)
-    }
-  } by {
-    joined_bits_share_a_region(terrain, region.first, bit)
-  }
-
   var survey = Survey.of(self, value, neighbors, within) else return []
   var regions = List<Region>()
   while survey.next_region() is some(next) {

@@ -78,8 +78,8 @@ proof fn region_has_its_neighbors(terrain: Terrain, start: Point) {
   }
 }
 
-// A region is the same from any of its bits.
-proof fn joined_bits_share_a_region(terrain: Terrain, a: Point, b: Point) {
+// A region is the same from any of its bits, so two bits share one exactly if a chain joins them.
+pub proof fn joined_bits_share_a_region(terrain: Terrain, a: Point, b: Point) {
   require terrain.joins(a, b.x, b.y)
   claim every x: Int, y: Int { terrain.joins(a, x, y) == terrain.joins(b, x, y) }
 
