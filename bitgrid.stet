@@ -20,6 +20,7 @@ part grid/growth
 part grid/padding
 part grid/patterns
 part grid/pictures
+part grid/pieces
 part grid/proofs/chains
 part grid/proofs/counts
 part grid/proofs/floods
@@ -29,6 +30,7 @@ part grid/proofs/surveys
 part grid/rectangles
 part grid/regions
 part grid/surveys
+part grid/sweeps
 part grid/tallies
 part grid/terrains
 part grid/tiles

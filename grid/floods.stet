@@ -3,52 +3,6 @@
 
 part of bitgrid
 
-// Some bits of the word for row y of a strip. It may be just outside the grid.
-data Piece { strip: Int, y: Int, bits: u64 }
-
-spec fn Piece.has(self, x: Int, y: Int) -> Bool {
-  @spans(x, y) and bit_at(@bits, x - @strip * word_bits)
-}
-
-// Whether a position is in the piece's word.
-spec fn Piece.spans(self, x: Int, y: Int) -> Bool {
-  y == @y and 0 <= x - @strip * word_bits < word_bits
-}
-
-// Whether a position is one of the piece's, or a neighbor of one.
-spec fn Piece.is_near(self, neighbors: Neighbors, x: Int, y: Int) -> Bool {
-  (neighbors.allow(0, y - @y) and @has(x, @y))
-    or (neighbors.allow(1, y - @y) and (@has(x - 1, @y) or @has(x + 1, @y)))
-}
-
-inline fn Piece.first(self) -> Point {
-  proved require @is_real()
-  claim @has(result.x, result.y)
-  claim every x: Int, y: Int {
-    if @has(x, y) { x >= result.x }
-  }
-
-  Point { x: first_column(@strip, @bits), y: @y }
-}
-
-inline fn Piece.without_first(self) -> Piece {
-  proved require @is_real()
-  claim every x: Int, y: Int { result.has(x, y) == (@has(x, y) and x != @first().x) }
-
-  Piece { ..self, bits: without_first_bit(@bits) }
-}
-
-// A flood goes up or down a strip for as long as it can. Keeping to one direction lets it widen to
-// whole words, and takes it through memory in order.
-data Sweep { seeds: Piece, dy: Step }
-
-type Step = Int where it == -1 or it == 1
-
-spec fn has_seed(sweeps: Deque<Sweep>, x: Int, y: Int) -> Bool {
-  opaque
-  any sweep in sweeps.items() { sweep.seeds.has(x, y) }
-}
-
 // Flips regions of the bits in a window that have `value`. Those that it has yet to flip are open.
 type Flood {
   window: Window,
@@ -148,16 +102,6 @@ inline fn Flood.flip_region(
   }
 }
 
-inline fn next_sweep(edit pending: Deque<Sweep>) -> Sweep? {
-  claim (result is none) == (old pending.size == 0) and pending.size == max(old pending.size - 1, 0)
-  claim every x: Int, y: Int {
-    has_seed(old pending, x, y)
-      == (has_seed(pending, x, y) or (result is some(sweep) and sweep.seeds.has(x, y)))
-  }
-
-  pending.pop_front()
-}
-
 // Returns the runs of a word's open bits that have one of the seeds in them.
 inline fn Flood.runs_at(self, grid: Grid, seeds: Piece) -> Piece? {
   spec terrain = @terrain(grid)
@@ -182,9 +126,6 @@ inline fn Flood.runs_at(self, grid: Grid, seeds: Piece) -> Piece? {
   if masked(open, seeds.bits) == 0 { return none }
   Piece { ..seeds, bits: runs_with(open, seeds.bits) }
 }
-
-// Whether the piece has a bit, and is where a grid could be.
-spec fn Piece.is_real(self) -> Bool { @bits != 0 and 0 <= @strip < 1 << 50 and 0 <= @y < 1 << 56 }
 
 inline fn Flood.flip(self, edit grid: Grid, piece: Piece) {
   proved require @fits(grid), piece.is_real(), @terrain(grid).has_piece(piece)
@@ -266,14 +207,6 @@ inline fn Flood.add_sweep(
 
   seeds = @open_part(grid, sweep.seeds)
   if seeds.bits != 0 { enqueue(edit pending, Sweep { ..sweep, seeds }, is_next) }
-}
-
-inline fn enqueue(edit pending: Deque<Sweep>, sweep: Sweep, is_next: Bool) {
-  claim every x: Int, y: Int {
-    has_seed(pending, x, y) == (has_seed(old pending, x, y) or sweep.seeds.has(x, y))
-  }
-
-  if is_next { pending.push_front(sweep) } else { pending.push_back(sweep) }
 }
 
 inline fn Flood.open_part(self, grid: Grid, piece: Piece) -> Piece {
