@@ -61,7 +61,6 @@ inline fn Flood.flip_region(
   var tally = Tally.new(start)
   proof flood_starts(before, start, pending, sweep.seeds, tally)
   loop {
-    invariant grid.width == old grid.width and grid.height == old grid.height
     invariant is_flooding(before, @terrain(grid), start, pending, sweep.seeds)
     invariant tally.is_partway(before, @terrain(grid), start)
     decreases (Int.max_value() - tally.count, pending.size)
@@ -133,7 +132,6 @@ inline fn Flood.flip(self, edit grid: Grid, piece: Piece) {
 
   Piece { strip, y, bits } = piece
   prove piece.has(first_column(strip, bits), y)
-  proof word_has_its_columns(grid, strip - @first_strip, y - @top)
   grid.set_word(strip - @first_strip, y - @top, @word(grid, strip, y) ^ bits)
 }
 

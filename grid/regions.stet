@@ -42,8 +42,6 @@ pub fn Grid.regions(
   // Each bit of the terrain is in a region, and none is in two.
   claim every x: Int, y: Int {
     terrain.has(x, y) == any region in result { terrain.joins(region.first, x, y) }
-  } by {
-    regions_are_in_their_terrain(terrain)
   }
 
   claim every j in 0..result.size, i in 0..j, x: Int, y: Int {
@@ -56,12 +54,6 @@ pub fn Grid.regions(
   var survey = Survey.of(self, value, neighbors, within) else return []
   var regions = List<Region>()
   while survey.next_region() is some(next) {
-    invariant survey.terrain == terrain
-    invariant every region in regions { region.describes(terrain, region.first) }
-    invariant every j in 0..regions.size, i in 0..j {
-      regions[j].first.is_after(regions[i].first.x, regions[i].first.y)
-    }
-
     invariant every region in regions, x: Int, y: Int {
       if survey.rest().has(x, y) { Point { x, y }.is_after(region.first.x, region.first.y) }
     }
@@ -174,7 +166,6 @@ pub fn Grid.reached_by(
   claim result.width == @width and result.height == @height
   claim every x: Int, y: Int { result.is_set(x, y) == terrain.is_reached(mask, at, x, y) }
 
-  proof regions_are_in_their_terrain(terrain)
   if not @meets(mask, at) { return Grid.new(@width, @height) }
   var survey = Survey.of(self, value, neighbors, within) else return Grid.new(@width, @height)
   survey.take_regions_under(mask, at)
@@ -195,6 +186,8 @@ pub fn Grid.without_specks(self, min_count: Int, neighbors: Neighbors = :sides) 
 
   // A list of the regions could take hundreds of times the grid's memory.
   var survey = Survey.of(self, true, neighbors, everywhere) else return cleaned
+
+  // There are no more regions than bits, so this always ends at the `break`.
   for taken in 0..@width * @height + 1 {
     invariant survey.terrain == terrain and cleaned.width == @width and cleaned.height == @height
     invariant every x: Int, y: Int {

@@ -84,8 +84,10 @@ pub proof fn joined_bits_share_a_region(terrain: Terrain, a: Point, b: Point) {
   claim every x: Int, y: Int { terrain.joins(a, x, y) == terrain.joins(b, x, y) }
 
   chains_go_both_ways(terrain, a, b)
-  region_has_its_neighbors(terrain, a)
+
+  // Each region has the other's start, and so all of it.
   region_has_its_neighbors(terrain, b)
+  region_has_its_neighbors(terrain, a)
   spreads_through_region(terrain, a, (x, y) => terrain.joins(b, x, y))
   spreads_through_region(terrain, b, (x, y) => terrain.joins(a, x, y))
 }
@@ -104,13 +106,10 @@ proof fn part_has_the_region(part: Terrain, whole: Terrain, start: Point) {
   claim every x: Int, y: Int { part.joins(start, x, y) == whole.joins(start, x, y) }
   claim part.count_at(start) == whole.count_at(start)
 
+  // A chain in the part is one in the whole, so it's only the other way round that needs a reason.
   region_has_its_start(part, start)
-  region_has_its_start(whole, start)
-  region_has_its_neighbors(part, start)
   region_has_its_neighbors(whole, start)
-  spreads_through_region(part, start, (x, y) => whole.joins(start, x, y))
   spreads_through_region(whole, start, (x, y) => part.joins(start, x, y))
-  region_is_in_its_terrain(part, start)
   counts_agree(
     part.bounds(),
     (x, y) => part.joins(start, x, y),

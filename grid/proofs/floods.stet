@@ -108,7 +108,6 @@ proof fn runs_are_in_the_region(
   }
 
   (left, y) = (piece.strip * word_bits, piece.y)
-  region_is_in_its_terrain(before, start)
   prove every bit in 0..64 {
     if bit_at(open.bits, bit)
         and (bit_at(seeds.bits, bit)
@@ -188,12 +187,6 @@ proof fn flip_keeps_flooding(
 
     region_has_a_neighbor(before, start, column, piece.y, Point { x, y })
   }
-
-  prove every a: Point, b: Point {
-    if piece.has(a.x, a.y) and now.neighbors.allow(b.x - a.x, b.y - a.y) {
-      piece.is_near(now.neighbors, b.x, b.y)
-    }
-  }
 }
 
 proof fn tally_keeps_up(
@@ -236,7 +229,6 @@ proof fn flood_ends(
   claim tally.describes(before, start)
 
   region_is_in_its_terrain(before, start)
-  prove every x: Int, y: Int { not has_seed(pending, x, y) }
   spreads_through_region(before, start, (x, y) => before.has(x, y) and not now.has(x, y))
   counts_add(
     before.bounds(),

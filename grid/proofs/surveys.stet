@@ -21,15 +21,11 @@ proof fn survey_starts(rest: Terrain, whole: Terrain) {
   }
 
   claim rest.is_rest_of(whole)
-
-  regions_are_in_their_terrain(whole)
 }
 
 proof fn regions_are_in_their_terrain(terrain: Terrain) {
   claim every a: Point, x: Int, y: Int {
     if terrain.joins(a, x, y) { terrain.has(a.x, a.y) and terrain.has(x, y) }
-  } by {
-    region_is_in_its_terrain(terrain, a)
   }
 }
 
@@ -85,13 +81,6 @@ proof fn joined_bits_have_one_count(terrain: Terrain, a: Point, b: Point) {
   claim terrain.count_at(a) == terrain.count_at(b)
 
   joined_bits_share_a_region(terrain, a, b)
-  region_is_in_its_terrain(terrain, a)
-  counts_agree(
-    terrain.bounds(),
-    (x, y) => terrain.joins(a, x, y),
-    terrain.bounds(),
-    (x, y) => terrain.joins(b, x, y),
-  )
 }
 
 // A window doesn't cut a region short, if it has each position of the terrain that's in or around
