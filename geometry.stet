@@ -71,6 +71,11 @@ pub fn Window.widened(self, box: Rect, limit: Window) -> Window {
 // The step grows with the size, so a search that starts again after each one costs about as much as
 // its last try.
 fn Interval.widened(self, start: Int, length: Size, limit: Interval) -> Interval {
+  require limit.start <= @start, @end <= limit.end
+  claim limit.start <= result.start <= @start and @end <= result.end <= limit.end
+  claim (result.start == @start) == (start > @start or @start == limit.start)
+  claim (result.end == @end) == (start + length < @end or @end == limit.end)
+
   step = 3 * @size() + 12
   Interval {
     start: if start > @start { @start } else { max(@start - step, limit.start) },

@@ -202,11 +202,7 @@ pub fn Grid.without_specks(self, min_count: Int, neighbors: Neighbors = :sides) 
     proof {
       region_has_one_count(terrain, region.first)
       region_is_in_its_terrain(terrain, region.first)
-      prove every x: Int, y: Int {
-        if terrain.joins(region.first, x, y) { cleaned.is_set(x, y) }
-      }
-
-      part_has_the_region(cleaned.terrain(true, neighbors, everywhere), terrain, region.first)
+      region_is_intact(cleaned.terrain(true, neighbors, everywhere), terrain, region.first)
     }
 
     if region.count < min_count { cleaned.flood(region.first, false, neighbors) }

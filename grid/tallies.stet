@@ -43,7 +43,8 @@ inline fn Tally.new(start: Point) -> Tally {
 }
 
 inline fn Tally.add(edit self, piece: Piece) {
-  proved require piece.is_real(), @count <= 1 << 56
+  proved require piece.is_real(), @count <= 1 << 54
+  claim never panics
   claim @adds(old self, piece)
 
   proof leading_zeros_are_clear(piece.bits)

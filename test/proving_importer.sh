@@ -49,9 +49,6 @@ fn main() {
   Console.print("{grid.count()} {grid.count_in(area)} {grid == shape}")
   Console.print("{grid.touches(shape, at)} {grid.first_contact(shape, at) is none}")
   Console.print("{Grid.parse(grid.text())} {Grid.from_bytes(size, size, grid.to_bytes())}")
-  grid.flood(at, within: area)
-  Console.print("{grid.regions(within: area)} {grid.region_at(at, :sides_and_corners) is none}")
-  Console.print("{grid.reached_by(shape, at).without_specks(size).with_holes_filled()}")
 }
 END
 

@@ -118,6 +118,18 @@ proof fn part_has_the_region(part: Terrain, whole: Terrain, start: Point) {
   )
 }
 
+// So is any region of the whole that the part has all of.
+proof fn region_is_intact(part: Terrain, whole: Terrain, start: Point) {
+  require part.is_part_of(whole), whole.joins(start, start.x, start.y)
+  require every x: Int, y: Int {
+    if whole.joins(start, x, y) { part.has(x, y) }
+  }
+
+  claim every x: Int, y: Int { part.joins(start, x, y) == whole.joins(start, x, y) }
+
+  part_has_the_region(part, whole, start)
+}
+
 spec fn Terrain.is_part_of(self, whole: Terrain) -> Bool {
   @neighbors == whole.neighbors
     and @value == whole.value
