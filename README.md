@@ -64,6 +64,20 @@ An `Op` says what a source bit s does to a destination bit d. All sixteen are th
 | `:keep` | d | `:invert` | not d |
 | `:set` | true | `:clear` | false |
 
+## Regions
+A region is a largest group of bits of one value that are joined through neighbors. `neighbors` is `:sides` unless you say `:sides_and_corners`. Nothing joins through the outside of the grid.
+
+| Call | What it does |
+|-|-|
+| `regions(value = true, neighbors, within)` | List the regions of that value, in reading order of their first points. A `Region` has its `first` point, its `count` of bits and its bounding `box`. |
+| `region_at(at, neighbors, within)` | Return the `region` at a point, whichever value its bit has, with a `mask` the size of its box. A point outside has none. |
+| `flood(from, value = true, neighbors, within)` | Give a point's whole region a value, in place, and return how many bits changed. A point outside changes nothing. |
+| `reached_by(mask, at, value = true, neighbors, within)` | Lay a mask at `at`. Return a grid of this one's size, with just those regions of that value set that have a bit under a set bit of the mask. |
+| `without_specks(min_count, neighbors)` | Return it without its regions of set bits that have fewer bits than that. |
+| `with_holes_filled(neighbors)` | Return it with every clear region set that has no bit in the first or last row or column. `neighbors` is for the set bits, and clear bits join the other way. |
+
+`within` is a rectangle, which is the whole grid unless you give one, as in `map.flood(robot, within: room)`. Bits outside it count as outside the grid. Points and boxes stay in the whole grid's coordinates.
+
 ## Speed
 The words are stored in strips 64 columns wide, so that a vector holds eight rows of even a narrow sprite or glyph. These times are from one core of an Intel Xeon server.
 
@@ -87,6 +101,20 @@ bench/main.stet times single calls, here with AVX-512.
 
 A long rectangle of only a few rows is the worst shape, since it leaves most of each vector unused. If you can choose, make such a grid tall. Squares, diamonds and discs up to radius 32 are applied in one pass over the grid, and most other patterns take a few times as long. A pattern may be far larger than the grid, since it costs about one copy for each of its horizontal runs, however long they are.
 
+bench/regions/main.stet times the calls on regions, here on 4,000 by 4,000 bits, as the best of three runs. The map's set bits are the free space around 3,000 scattered boxes, and the snake is one bit wide.
+
+| Shape | Map | Snake | Noise, with corners | Checkerboard, with corners | Checkerboard, by sides |
+|-|-:|-:|-:|-:|-:|
+| A flood by hand, a bit at a time | 83 ms | 38 ms | | | |
+| `flood` | 3 ms | 41 ms | 22 ms | 3.5 ms | 160 ns |
+| `region_at` | 5.5 ms | 90 ms | 30 ms | 6 ms | 85 ns |
+| `regions` | 4.5 ms | 63 ms | 29 ms | 5 ms | 265 ms |
+| `reached_by` the top row | 5.5 ms | 65 ms | 28 ms | 6 ms | 1.3 ms |
+| `without_specks` | 4.5 ms | 64 ms | 30 ms | 5 ms | 310 ms |
+| `with_holes_filled` | 1.5 ms | 66 ms | 2 ms | 1.5 ms | 7 ms |
+
+A flood takes up to a word at a time, so it gains nothing on an upright passage that's one bit wide. `flood` costs only as much as its region, and `region_at` as much as the region's box, however large the grid is. The calls other than `flood` work on up to three copies of the part that they look at. A listed region takes 56 bytes, which is 450 MB for the eight million squares of that checkerboard.
+
 ## What's proved
 These hold for grids of every size, at every alignment and offset. Claims read a grid's bits by `is_set`.
 - **A copy never alters a bit outside its clipped destination.** Each bit inside becomes the chosen operation of its source bit and its old value. That covers `copy_rect`, small rectangles included, `draw` and `copy_within`.
@@ -97,6 +125,9 @@ These hold for grids of every size, at every alignment and offset. Claims read a
 - `bounding_box` holds every set bit, and has one on each of its four edges. `trimmed` crops to it, and so loses none.
 - `parse` refuses a picture exactly if its `lines()` are uneven or have a character other than `#` and `.`, and otherwise sets a bit for each `#`. `text` writes the right character for each bit, with a newline between rows.
 - `from_bytes` refuses just the wrong number of bytes. It reads each bit from its place in either order, and `to_bytes` writes it there, with a row's spare bits clear.
+- **The regions divide up the bits exactly.** `regions` has each bit of the chosen value in just one, and two bits share one exactly if a chain of neighbors of that value joins them. A chain stays inside the grid and the rectangle, so **padding never joins, enlarges or becomes a region.** Each region's first point, count and box are right, and so is their order.
+- **A flood never alters a bit outside its region.** It gives the value to every bit inside, and returns how many changed.
+- `region_at`, `reached_by`, `without_specks` and `with_holes_filled` give just what the table says, going by the same chains.
 - None of the calls above can panic, however far away a rectangle or an offset is, except for `set` outside the grid.
 - `grown` sets exactly the bits that the pattern covers when it's stamped on each set bit, and `shrunk` exactly those from which it covers only set bits. Both keep the grid's size, and take the bits beyond the edge to be `outside`.
 - A `Pattern` has exactly the positions of its shape, or of its square, diamond or disc.
@@ -114,3 +145,5 @@ These are compared with plain versions that go one bit at a time, on random grid
 - The line, the column and the sizes that a refusal reports.
 
 That each `Op`'s name has the result in the table above is tested for all four pairs of bits. Another test checks that squares, diamonds and discs up to radius 32 take the one-pass path. The proved calls are compared with plain versions too, and test/large.stet spot-checks a grid of a billion bits.
+
+The stack, time and memory of the calls on regions aren't proved. None of them recurses, and test/large_regions.stet runs them on a large snake, spiral, maze, nested rings and checkerboard, and picks and floods small regions among a billion bits. Their memory was measured by hand.
