@@ -136,7 +136,7 @@ These hold for grids of every size, at every alignment and offset. Claims read a
 
 The proofs say nothing of how long a call takes, or of running out of memory. They're about the source, and not the vector instructions that it's compiled to.
 
-A claim in your own program, such as `claim never panics`, can rely on these. Its first `stet prove` then takes up to a minute longer. A `must not panic` line doesn't use them, and rejects calls such as `count` and `transposed`, so write the claim instead.
+A claim in your own program, such as `claim never panics`, can rely on these. Its first `stet prove` then takes up to two minutes longer. A `must not panic` line doesn't use them, and rejects calls such as `count` and `transposed`, so write the claim instead.
 
 ## What's only tested
 These are compared with plain versions that go one bit at a time, on random grids and at the edges of words and vectors.
