@@ -1,7 +1,7 @@
 # Notes
 
 ## Open questions about the spec
-- **Should a lone bit survive when specks of fewer than 2 bits are removed with corners?** Case 5 of the ticket on regions says that its grid M then "comes back unchanged". But M's bit at (0, 4) has no set neighbor even by a corner, and case 1 leaves it a region of 1 bit. Keeping it would break rule 8, so we remove it, and keep the rest of M.
+- **What should a slide do if its next offset wouldn't fit in an Int?** The ticket has an unblocked mask take every step up to its limit, which may be `Int.max_value()`. But such an end can't be reported, and crashing, wrapping or clamping would break rule 7 or 13. So it stops at the last offset that fits, with no contact and fewer steps than its limit.
 
 ## Rules that must always hold
 1. A copy never alters a bit outside its clipped destination.
@@ -15,6 +15,9 @@
 9. A flood never alters a bit outside its region.
 10. Padding never joins, enlarges or becomes a region. Nor does a bit outside the rectangle that a call is given.
 11. No shape makes a call on regions overflow the stack, or its time or memory grow much faster than the grid's area. Picking or flooding a small region costs little, however large the grid is.
+12. A slide never takes a step that leaves the mask touching the grid.
+13. A slide ends at its start plus the step times the number of steps taken.
+14. A contact that a slide reports is the one that the overlap test gives, one step on from the end.
 
 ## Other rules
 - The first contact is the first in reading order (top row, then leftmost), in the coordinates of the grid that was asked.
@@ -33,3 +36,4 @@
 - A flood that gives a region the value that it already has changes nothing, and returns 0.
 - A mask reaches nothing by its bits that are outside the grid or the rectangle.
 - Removing the regions of fewer than 1 bit, or of fewer than any lower number, removes none.
+- A lone bit is a region of 1 bit, with corners too, so it's removed like any other speck.
