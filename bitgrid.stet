@@ -29,6 +29,7 @@ part grid/proofs/sizes
 part grid/proofs/surveys
 part grid/rectangles
 part grid/regions
+part grid/slides
 part grid/surveys
 part grid/sweeps
 part grid/tallies
