@@ -24,14 +24,13 @@ fn main() {
   cave = Grid.parse(cave_picture)
   ship = Grid.parse(ship_picture)
 
-  var at = Point { x: 2, y: 4 }
-  while not cave.touches(ship, at) { at.x += 1 }
-  if cave.first_contact(ship, at) is some(contact) {
+  flight = cave.slide(ship, Point { x: 2, y: 4 }, step: Point { x: 1, y: 0 }, max_steps: cave.width)
+  if flight.contact is some(contact) {
     Console.print("The ship hits the rock at ({contact.x}, {contact.y}).")
   }
 
   var screen = copy cave
-  screen.draw(ship, Point { ..at, x: at.x - 1 })
+  screen.draw(ship, flight.end)
   Console.print("Just before that:\n{screen}")
 
   // Shrinking the open space by the ship's shape leaves each position that its nose can be in.
