@@ -1,5 +1,5 @@
 // Runs every operation on a grid of a billion bits, and checks spots of each result bit by bit.
-import bitgrid { Grid, Pattern, Point, Rect }
+import bitgrid { Grid, Pattern, Point, Rect, Slide }
 import random
 
 const width = 40_003
@@ -80,6 +80,18 @@ fn check_searches(noise: Grid) {
   check(dot.bounding_box() == corner, "bounding_box")
 }
 
+// A block comes from far away, and crosses the whole grid to its only set bit.
+fn check_slide() {
+  contact = Point { x: width - 1, y: height - 1 }
+  var dot = Grid.new(width, height)
+  dot.set(contact.x, contact.y)
+  block = Grid.filled_by(300, 300, (_, _) => true)
+  end = Point { x: width - 301, y: height - 300 }
+  steps = 1 << 62
+  slide = dot.slide(block, Point { ..end, x: end.x - steps }, Point { x: 1, y: 0 }, Int.max_value())
+  check(slide == Slide { steps, end, contact }, "slide")
+}
+
 fn main() {
   var rng = random.new(1)
   noise = Grid.from_bytes(width, height, rng.bytes(height * width.ceil_div(8)))
@@ -89,4 +101,5 @@ fn main() {
   check_patterns(noise)
   check_discs(noise)
   check_searches(noise)
+  check_slide()
 }

@@ -1,5 +1,7 @@
 import bitgrid { Grid, Point, Slide }
+import random
 import ./plain_regions { picture }
+import ./samples { any_grid, any_length, any_point, far_away, longest_side, noise, set_points }
 
 fn yard() -> Grid { picture("......#./......#./......#./...#..#./########") }
 
@@ -75,4 +77,94 @@ test "a slide stops at the last offset that fits in an Int" {
 
   // A second step that wrapped around would land on the wall.
   expect yard().slide(dot(), xy(6, 0), xy(lowest, 0), 9) == unblocked(1, xy(lowest + 6, 0))
+}
+
+test "a slide with the highest limit ends at once" {
+  expect yard().slide(tee(), xy(0, 0), xy(0, 1), highest) == blocked(2, xy(0, 2), xy(1, 4))
+  expect yard().slide(tee(), xy(0, 2), xy(-1, 0), highest) == unblocked(highest, xy(-highest, 2))
+  expect yard().slide(dot(), xy(1, 0), xy(2, 0), highest) == unblocked(highest / 2, xy(highest, 0))
+  for from in [xy(0, 0), xy(-9, 0), xy(0, 9)] {
+    expect yard().slide(dot(), from, xy(0, 0), highest) == unblocked(highest, from)
+  }
+}
+
+test "a mask can come in from any distance, or pass by" {
+  far = 1 << 62
+  expect yard().slide(tee(), xy(0, -far), xy(0, 1), highest) == blocked(far + 2, xy(0, 2), xy(1, 4))
+  expect yard().slide(tee(), xy(far, 0), xy(-1, 0), highest) == blocked(far - 7, xy(7, 0), xy(6, 0))
+  expect yard().slide(tee(), xy(-3, -far), xy(0, 1), highest) == unblocked(highest, xy(-3, far - 1))
+
+  // The distance that this one covers doesn't fit in an Int.
+  expect yard().slide(dot(), xy(lowest, 0), xy(2, 0), highest)
+    == blocked(far + 2, xy(4, 0), xy(6, 0))
+}
+
+test "a grid or a mask with no bits blocks nothing, however long it is" {
+  line = Grid.new(0, longest_side)
+  expect line.slide(tee(), xy(-1, 0), xy(0, 1), highest) == unblocked(highest, xy(-1, highest))
+  expect yard().slide(line, xy(1, 0), xy(0, -1), highest) == unblocked(highest, xy(1, -highest))
+}
+
+// Takes every step, and looks for each contact one bit at a time.
+fn plain_slide(grid: Grid, mask: Grid, from: Point, step: Point, max_steps: Int) -> Slide {
+  bits = set_points(mask)
+  var steps = 0, end = from
+  while steps < max_steps {
+    next = sum(end, step) else break
+    for bit in bits {
+      if sum(next, bit) is some(under) and grid.is_set(under.x, under.y) {
+        return blocked(steps, end, under)
+      }
+    }
+
+    steps += 1
+    end = next
+  }
+
+  unblocked(steps, end)
+}
+
+fn sum(a: Point, b: Point) -> Point? { xy(try a.x.checked_add(b.x), try a.y.checked_add(b.y)) }
+
+fn expect_plain_slide(grid: Grid, mask: Grid, from: Point, step: Point, max_steps: Int) {
+  expect grid.slide(mask, from, step, max_steps) == plain_slide(grid, mask, from, step, max_steps)
+}
+
+test "a slide agrees with a plain loop" (seed: u64) {
+  var rng = random.new(seed)
+  for density in [0.002, 0.02, 0.3] {
+    grid = any_grid(edit rng, density)
+    (width, height) = (any_length(edit rng, 140), rng.below(6))
+    mask = noise(edit rng, width, height, 0.2)
+    for _ in 0..8 {
+      // It heads for a point near the grid.
+      target = any_point(edit rng, grid)
+      step = xy(rng.below(9) - 4, rng.below(5) - 2)
+      lead = rng.below(60)
+      from = xy(target.x - lead * step.x, target.y - lead * step.y)
+      expect_plain_slide(grid, mask, from, step, rng.below(120) - 2)
+    }
+  }
+}
+
+test "a slide agrees with a plain loop from all around a solid block" {
+  (grid, mask) = (picture("###/###"), picture("##/##/##"))
+  step = xy(each(-3..=3), each(-3..=3))
+  for x in -8..=8 {
+    for y in -8..=8 {
+      for max_steps in [1, 2, 3, 12] { expect_plain_slide(grid, mask, xy(x, y), step, max_steps) }
+    }
+  }
+}
+
+test "a slide agrees with a plain loop on the furthest starts and the longest steps" {
+  (grid, mask) = (yard(), tee())
+  distances = far_away[..] + [-1, 0, 1]
+  for start in distances {
+    for stride in distances {
+      expect_plain_slide(grid, mask, xy(start, 3), xy(stride, 0), 300)
+      expect_plain_slide(grid, mask, xy(5, start), xy(0, stride), 300)
+      expect_plain_slide(grid, mask, xy(start, stride), xy(stride, start), 300)
+    }
+  }
 }
