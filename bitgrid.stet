@@ -38,7 +38,7 @@ part grid/tiles
 part grid/transposition
 
 import masks { bitmask_x64 }
-import ./courses { Course, Motion, Steps }
+import ./courses { Course, Steps, fits_in_int, never_turns_back }
 import ./geometry { Interval, Window, clip, clip_transfer }
 import ./operations
 import ./strips/blocks { Block, transpose_block }
