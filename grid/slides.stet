@@ -19,7 +19,6 @@ pub fn Grid.slide(self, mask: Grid, from: Point, step: Point, max_steps: Int) ->
   claim every taken in 1..=result.steps { @is_free(mask, Course.of(from, step), taken) }
   claim if result.steps > 0 { not @touches(mask, result.end) } by {
     prove @is_free(mask, Course.of(from, step), result.steps)
-    prove Course.of(from, step).is_at(result.end, result.steps)
   }
 
   // It stops early only if the next step is blocked, or its offset doesn't fit in an Int.
