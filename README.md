@@ -48,6 +48,7 @@ x counts from the left and y from the top, both from 0. Rectangles and offsets m
 | `transposed()` | Return it with rows and columns swapped. Flip that for a quarter turn. |
 | `cropped(rect)`, `trimmed()`, `bounding_box()` | Return a rectangle of it, crop to the set bits, or say where they are. |
 | `touches(other, at)`, `first_contact(other, at)` | Lay another grid at `at`, and test for a set bit in common or find the first in reading order. |
+| `slide(mask, from, step, max_steps)` | Move a mask a step at a time, and stop short of the first step that would leave it touching the grid. See Slides, below. |
 | `grown(pattern, outside = false)`, `shrunk(pattern, outside = false)` | Return it dilated or eroded. `outside` is the value of the bits beyond the edge. |
 | `Pattern.square(radius)`, `diamond(radius)`, `disc(radius)`, `Pattern.new(shape, origin)` | Make a pattern. An origin that's outside its shape's grid panics. |
 
@@ -63,6 +64,18 @@ An `Op` says what a source bit s does to a destination bit d. All sixteen are th
 | `:source_only` | s and not d | `:or_not_source` | d or not s |
 | `:keep` | d | `:invert` | not d |
 | `:set` | true | `:clear` | false |
+
+## Slides
+```stet
+fall = well.slide(piece, from: Point { x: 3, y: 0 }, step: Point { x: 0, y: 1 }, max_steps: 20)
+if fall.contact is not none { well.draw(piece, fall.end) }
+```
+A `Slide` has the number of `steps` taken and the offset at the `end`. If the mask was blocked, `contact` is the first that its next step would have made, in the grid's coordinates.
+
+- A step goes so far right and so far down, and either may be negative or zero. A limit of zero or less takes no step and gives no contact.
+- Only the offsets that steps land on are tested. So a long step can jump a thin wall, and a mask that starts in contact can step free.
+- The grid's edge isn't a wall. A mask may start outside, come in and leave.
+- The limit may be as high as `Int.max_value()`. If the next offset wouldn't fit in an Int, the slide stops there, short of its limit and with no contact.
 
 ## Regions
 A region is a largest group of bits of one value that are joined through neighbors. `neighbors` is `:sides` unless you say `:sides_and_corners`. Nothing joins through the outside of the grid.
@@ -101,6 +114,8 @@ bench/main.stet times single calls, here with AVX-512.
 
 A long rectangle of only a few rows is the worst shape, since it leaves most of each vector unused. If you can choose, make such a grid tall. Squares, diamonds and discs up to radius 32 are applied in one pass over the grid, and most other patterns take a few times as long. A pattern may be far larger than the grid, since it costs about one copy for each of its horizontal runs, however long they are.
 
+A slide costs about one overlap test for each step on which the mask's rectangle overlaps the grid. It skips the other steps, and tests a mask that stands still only once, so a distant start or a high limit adds no time.
+
 bench/regions/main.stet times the calls on regions, here on 4,000 by 4,000 bits, as the best of three runs. The map's set bits are the free space around 3,000 scattered boxes, and the snake is one bit wide.
 
 | Shape | Map | Snake | Noise, with corners | Checkerboard, with corners | Checkerboard, by sides |
@@ -121,6 +136,7 @@ These hold for grids of every size, at every alignment and offset. Claims read a
 - **A copy within a grid matches one from a snapshot,** however the two rectangles overlap.
 - **Padding never affects counts or equality.** Every call that makes or changes a grid leaves each row's padding clear, and the spare words after the last strip too. Two grids are equal exactly if they have the same size and the same bits, and `count` and `count_in` give the number of set bits.
 - **A contact is real, and the first.** `touches` is true exactly if a set bit lies on a set bit. `first_contact` gives the first such position in reading order, and none only if there isn't one.
+- **A slide never takes a step that leaves the mask touching the grid,** and ends at its start plus the step times the number of steps taken. A contact that it reports is the one that `first_contact` gives one step on, and that step is within the limit. With no contact, it has taken just the steps that its limit allows, or all of those whose offsets fit in an Int.
 - `set`, `fill`, `invert`, `shift`, both flips, `transposed` and `cropped` give every bit its right value. A new grid is clear, and no method changes a grid's size.
 - `bounding_box` holds every set bit, and has one on each of its four edges. `trimmed` crops to it, and so loses none.
 - `parse` refuses a picture exactly if its `lines()` are uneven or have a character other than `#` and `.`, and otherwise sets a bit for each `#`. `text` writes the right character for each bit, with a newline between rows.
@@ -145,5 +161,7 @@ These are compared with plain versions that go one bit at a time, on random grid
 - The line, the column and the sizes that a refusal reports.
 
 That each `Op`'s name has the result in the table above is tested for all four pairs of bits. Another test checks that squares, diamonds and discs up to radius 32 take the one-pass path. The proved calls are compared with plain versions too, and test/large.stet spot-checks a grid of a billion bits.
+
+That a slide ends promptly from a distant start, or with the highest limit, is only tested.
 
 The stack, time and memory of the calls on regions aren't proved. None of them recurses, and test/large_regions.stet runs them on a large snake, spiral, maze, nested rings and checkerboard, and picks and floods small regions among a billion bits. Their memory was measured by hand.
