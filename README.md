@@ -131,28 +131,32 @@ bench/regions/main.stet times the calls on regions, here on 4,000 by 4,000 bits,
 A flood takes up to a word at a time, so it gains nothing on an upright passage that's one bit wide. `flood` costs only as much as its region, and `region_at` as much as the region's box, however large the grid is. The calls other than `flood` work on up to three copies of the part that they look at. A listed region takes 56 bytes, which is 450 MB for the eight million squares of that checkerboard.
 
 ## What's proved
-These hold for grids of every size, at every alignment and offset. Claims read a grid's bits by `is_set`.
-- **A copy never alters a bit outside its clipped destination.** Each bit inside becomes the chosen operation of its source bit and its old value. That covers `copy_rect`, small rectangles included, `draw` and `copy_within`.
+These hold for grids of every size, at every alignment and offset. A grid's bits are those that `is_set` reports.
+- **A copy never alters a bit outside its clipped destination.** Each bit inside becomes the chosen operation of its source bit and its old value. That covers `copy_rect`, `draw` and `copy_within`.
 - **A copy within a grid matches one from a snapshot,** however the two rectangles overlap.
-- **Padding never affects counts or equality.** Every call that makes or changes a grid leaves each row's padding clear, and the spare words after the last strip too. Two grids are equal exactly if they have the same size and the same bits, and `count` and `count_in` give the number of set bits.
+- **Padding never affects counts or equality.** Every call that makes or changes a grid leaves its padding clear. That's the unused bits after each row, and a few spare words after them all. Two grids are equal exactly if they have the same size and the same bits, and `count` and `count_in` give the number of set bits.
 - **A contact is real, and the first.** `touches` is true exactly if a set bit lies on a set bit. `first_contact` gives the first such position in reading order, and none only if there isn't one.
-- **A slide never takes a step that leaves the mask touching the grid,** and ends at its start plus the step times the number of steps taken. A contact that it reports is the one that `first_contact` gives one step on, and that step is within the limit. With no contact, it has taken just the steps that its limit allows, or all of those whose offsets fit in an Int.
+- **A slide never takes a step that leaves the mask touching the grid,** and ends at its start plus the step times the number of steps taken. It never goes past its limit, and stops short of it only if the next step is blocked, or the next offset wouldn't fit in an Int. It reports a contact just when it stops short for a blocked step, and that's the one that `first_contact` gives there.
 - `set`, `fill`, `invert`, `shift`, both flips, `transposed` and `cropped` give every bit its right value. A new grid is clear, and no method changes a grid's size.
 - `bounding_box` holds every set bit, and has one on each of its four edges. `trimmed` crops to it, and so loses none.
-- `parse` refuses a picture exactly if its `lines()` are uneven or have a character other than `#` and `.`, and otherwise sets a bit for each `#`. `text` writes the right character for each bit, with a newline between rows.
-- `from_bytes` refuses just the wrong number of bytes. It reads each bit from its place in either order, and `to_bytes` writes it there, with a row's spare bits clear.
+- `parse` refuses a picture exactly if its lines are uneven or have a character other than `#` and `.`, and otherwise sets a bit for each `#`. `text` writes the right character for each bit, with a newline between rows.
+- `from_bytes` refuses bytes exactly if there are too many or too few. It reads each bit from its place in either order, and `to_bytes` writes it there, with a row's spare bits clear.
 - **The regions divide up the bits exactly.** `regions` has each bit of the chosen value in just one, and two bits share one exactly if a chain of neighbors of that value joins them. A chain stays inside the grid and the rectangle, so **padding never joins, enlarges or becomes a region.** Each region's first point, count and box are right, and so is their order.
 - **A flood never alters a bit outside its region.** It gives the value to every bit inside, and returns how many changed.
-- `region_at`, `reached_by`, `without_specks` and `with_holes_filled` give just what the table says, going by the same chains.
-- None of the calls above can panic, however far away a rectangle or an offset is, except for `set` outside the grid.
+- `region_at`, `reached_by`, `without_specks` and `with_holes_filled` give just what the table under Regions says, going by the same chains.
 - `grown` sets exactly the bits that the pattern covers when it's stamped on each set bit, and `shrunk` exactly those from which it covers only set bits. Both keep the grid's size, and take the bits beyond the edge to be `outside`.
 - A `Pattern` has exactly the positions of its shape, or of its square, diamond or disc.
 - `Op.of` returns an operation that follows any rule that it's given.
-- Every call ends, if any rule that you pass it does.
+- No call can panic, however far away a rectangle or an offset is, except for `set` outside the grid. This doesn't cover `grown`, `shrunk`, `filled_by`, `Op.of` or making a `Pattern`, where it's only tested.
+- Every call ends, provided that any function that you pass to it does.
 
-The proofs say nothing of how long a call takes, or of running out of memory. They're about the source, and not the vector instructions that it's compiled to.
+The proofs leave these out:
+- **Sizes that are negative or huge.** A negative width, height or radius panics in your own code, as you pass it or put it in a `Rect`. A grid, a crop or a pattern that's too large for memory ends the program. So check any size that comes from outside.
+- **Defaults.** The rules hold for the arguments that a call gets, and don't say which value it gets for one that you leave out.
+- **Time.** They say nothing of how long a call takes.
+- **The compiler.** They're about the source, and not the vector instructions that it's compiled to.
 
-A claim in your own program, such as `claim never panics`, can rely on these. Its first `stet prove` then takes up to two minutes longer. A `must not panic` line doesn't use them, and rejects calls such as `count` and `transposed`, so write the claim instead.
+A claim in your own program, such as `claim never panics`, can rely on what's proved here. Its first `stet prove` then takes up to two minutes longer. A `must not panic` line doesn't use these proofs, and rejects calls such as `count` and `transposed`, so write the claim instead.
 
 ## What's only tested
 These are compared with plain versions that go one bit at a time, on random grids and at the edges of words and vectors.
@@ -160,7 +164,7 @@ These are compared with plain versions that go one bit at a time, on random grid
 - That `filled_by` asks its rule in reading order, and gives each bit its answer.
 - The line, the column and the sizes that a refusal reports.
 
-That each `Op`'s name has the result in the table above is tested for all four pairs of bits. Another test checks that squares, diamonds and discs up to radius 32 take the one-pass path. The proved calls are compared with plain versions too, and test/large.stet spot-checks a grid of a billion bits.
+That each `Op`'s name has the result in the table above is tested for all four pairs of bits, and `Op.of` for all sixteen rules. The defaults are tested too, except for `neighbors` in `region_at`, `flood` and `reached_by`. Another test checks that squares, diamonds and discs up to radius 32 take the one-pass path. The proved calls are compared with plain versions too, and test/large.stet spot-checks a grid of a billion bits.
 
 That a slide ends promptly from a distant start, or with the highest limit, is only tested.
 
