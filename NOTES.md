@@ -1,7 +1,7 @@
 # Notes
 
 ## Open questions about the spec
-- **What should a slide do if its next offset wouldn't fit in an Int?** The ticket has an unblocked mask take every step up to its limit, which may be `Int.max_value()`. But such an end can't be reported, and crashing, wrapping or clamping would break rule 7 or 13. So it stops at the last offset that fits, with no contact and fewer steps than its limit.
+None.
 
 ## Rules that must always hold
 1. A copy never alters a bit outside its clipped destination.
@@ -37,3 +37,6 @@
 - A mask reaches nothing by its bits that are outside the grid or the rectangle.
 - Removing the regions of fewer than 1 bit, or of fewer than any lower number, removes none.
 - A lone bit is a region of 1 bit, with corners too, so it's removed like any other speck.
+- A slide stops at the last offset that fits in an Int, with no contact. It may cost one overlap test for each step over the grid, however large the mask is.
+- A negative width, height or radius panics in the caller.
+- A grid, crop, pattern or picture that's too large for memory ends the program.

@@ -114,7 +114,7 @@ bench/main.stet times single calls, here with AVX-512.
 
 A long rectangle of only a few rows is the worst shape, since it leaves most of each vector unused. If you can choose, make such a grid tall. Squares, diamonds and discs up to radius 32 are applied in one pass over the grid, and most other patterns take a few times as long. A pattern may be far larger than the grid, since it costs about one copy for each of its horizontal runs, however long they are.
 
-A slide costs about one overlap test for each step on which the mask's rectangle overlaps the grid. It skips the other steps, and tests a mask that stands still only once, so a distant start or a high limit adds no time.
+A slide costs about one overlap test for each step on which the mask's rectangle overlaps the grid, however large the mask is. It skips the other steps, and tests a mask that stands still only once, so a distant start or a high limit adds no time.
 
 bench/regions/main.stet times the calls on regions, here on 4,000 by 4,000 bits, as the best of three runs. The map's set bits are the free space around 3,000 scattered boxes, and the snake is one bit wide.
 
@@ -151,7 +151,7 @@ These hold for grids of every size, at every alignment and offset. A grid's bits
 - Every call ends, provided that any function that you pass to it does.
 
 The proofs leave these out:
-- **Sizes that are negative or huge.** A negative width, height or radius panics in your own code, as you pass it or put it in a `Rect`. A grid, a crop or a pattern that's too large for memory ends the program. So check any size that comes from outside.
+- **Sizes that are negative or huge.** A negative width, height or radius panics in your own code, as you pass it or put it in a `Rect`. A grid, a crop, a pattern or a picture that's too large for memory ends the program. So check any size that comes from outside. Limit each side, and not just the area, since a grid that's 0 wide still prints a newline for each row.
 - **Defaults.** The rules hold for the arguments that a call gets, and don't say which value it gets for one that you leave out.
 - **Time.** They say nothing of how long a call takes.
 - **The compiler.** They're about the source, and not the vector instructions that it's compiled to.
