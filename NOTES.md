@@ -18,6 +18,8 @@ None.
 12. A slide never takes a step that leaves the mask touching the grid.
 13. A slide ends at its start plus the step times the number of steps taken.
 14. A contact that a slide reports is the one that the overlap test gives, one step on from the end.
+15. Flooding open space adds less than one grid's memory, from any point, whichever way up the grid is, with or without corners. The other calls on regions add no more than that to their three copies.
+16. What README.md says of a call's time and memory holds for tall and wide grids alike, and from any starting point.
 
 ## Other rules
 - The first contact is the first in reading order (top row, then leftmost), in the coordinates of the grid that was asked.

@@ -1,0 +1,50 @@
+// What calls cost, going by the bytes that they allocate. Unlike a time, that's the same on every
+// run. It counts memory that was freed again, so it's never less than a call's peak.
+import bitgrid { Grid, Neighbors, Point }
+import random { Rng }
+import sim
+
+// Returns about how much memory a grid's words take.
+fn bytes_of(grid: Grid) -> Int { grid.width.ceil_div(64) * 8 * grid.height }
+
+// Returns a clear grid that's far taller than it's wide, or the other way up.
+fn any_long_grid(edit rng: Rng) -> Grid {
+  (short, long) = (rng.between(1, 330), rng.between(10_000, 12_000))
+  if rng.chance(0.5) { Grid.new(short, long) } else { Grid.new(long, short) }
+}
+
+// Returns one of the grid's points, which is often on an edge.
+fn any_point_in(edit rng: Rng, grid: Grid) -> Point {
+  xs = [0, rng.below(grid.width), grid.width - 1]
+  ys = [0, rng.below(grid.height), grid.height - 1]
+  Point { x: xs[rng.below(3)], y: ys[rng.below(3)] }
+}
+
+test "flooding open space adds less than the grid's memory, either way up" (seed: u64) {
+  var rng = random.new(seed)
+  var grid = any_long_grid(edit rng)
+  for neighbors in Neighbors.all {
+    for value in [true, false] {
+      from = any_point_in(edit rng, grid)
+      expect sim.bytes_allocated(() => { _ = grid.flood(from, value, neighbors) }) < bytes_of(grid)
+      expect grid.count() == Int(value) * grid.width * grid.height
+    }
+  }
+}
+
+test "the other calls on open space add less than that to their three copies" (seed: u64) {
+  var rng = random.new(seed)
+  var grid = any_long_grid(edit rng)
+  (at, dot, most) = (any_point_in(edit rng, grid), Grid.parse("#"), 4 * bytes_of(grid))
+  neighbors = Neighbors.all[rng.below(2)]
+
+  // This frees one of its copies, and then makes another.
+  filling = sim.bytes_allocated(() => { _ = grid.with_holes_filled(neighbors) })
+  expect filling - bytes_of(grid) < most
+
+  grid.fill(grid.bounds())
+  expect sim.bytes_allocated(() => { _ = grid.regions(true, neighbors) }) < most
+  expect sim.bytes_allocated(() => { _ = grid.region_at(at, neighbors) }) < most
+  expect sim.bytes_allocated(() => { _ = grid.reached_by(dot, at, true, neighbors) }) < most
+  expect sim.bytes_allocated(() => { _ = grid.without_specks(Int.max_value(), neighbors) }) < most
+}
