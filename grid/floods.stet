@@ -35,17 +35,12 @@ spec fn Flood.terrain(self, grid: Grid) -> Terrain {
 
 // Flips the region of an open bit, and adds it up. Inlining spares a caller the sums that it
 // doesn't read. `pending` is scratch space.
-inline fn Flood.flip_region(
-  self,
-  edit grid: Grid,
-  start: Point,
-  edit pending: Deque<Sweep>,
-) -> Tally {
+inline fn Flood.flip_region(self, edit grid: Grid, start: Point, edit pending: Pending) -> Tally {
   spec before = @terrain(old grid)
 
-  proved require @fits(grid), before.has(start.x, start.y), pending.size == 0
+  proved require @fits(grid), before.has(start.x, start.y), pending.is_empty()
   claim never panics
-  claim pending.size == 0 and grid.width == old grid.width and grid.height == old grid.height
+  claim pending.is_empty() and grid.width == old grid.width and grid.height == old grid.height
   claim every x: Int, y: Int {
     (@terrain(grid).is_set(x, y) != before.is_set(x, y)) == before.joins(start, x, y)
   }
@@ -63,7 +58,12 @@ inline fn Flood.flip_region(
   loop {
     invariant is_flooding(before, @terrain(grid), start, pending, sweep.seeds)
     invariant tally.is_partway(before, @terrain(grid), start)
-    decreases (Int.max_value() - tally.count, pending.size)
+    decreases (
+      Int.max_value() - tally.count,
+      pending.turns.size,
+      pending.crossings.size,
+      pending.rows_in_first_crossing(),
+    )
 
     spec (now, waiting, seeds, counted) = (@terrain(grid), pending, sweep.seeds, tally)
     if @runs_at(grid, sweep.seeds) is some(piece) {
@@ -95,8 +95,8 @@ inline fn Flood.flip_region(
         tally_keeps_up(before, now, @terrain(grid), start, counted, piece, tally)
       }
     } else {
-      proof if pending.size == 0 { flood_ends(before, now, start, pending, seeds, tally) }
-      sweep = next_sweep(edit pending) else return tally
+      proof if pending.is_empty() { flood_ends(before, now, start, pending, seeds, tally) }
+      sweep = pending.next_sweep() else return tally
     }
   }
 }
@@ -137,13 +137,7 @@ inline fn Flood.flip(self, edit grid: Grid, piece: Piece) {
 
 // Leaves sweeps pending for a piece's open neighbors in other words, except for those that are
 // ahead of it, which it returns.
-inline fn Flood.branch(
-  self,
-  grid: Grid,
-  piece: Piece,
-  dy: Step,
-  edit pending: Deque<Sweep>,
-) -> Piece {
+inline fn Flood.branch(self, grid: Grid, piece: Piece, dy: Step, edit pending: Pending) -> Piece {
   proved require @fits(grid), piece.is_real()
   claim every x: Int, y: Int { has_seed(pending, x, y) or not has_seed(old pending, x, y) }
   claim every x: Int, y: Int {
@@ -164,47 +158,35 @@ inline fn Flood.branch(
   }
 
   near = if @neighbors == :sides { bits } else { thickened(bits) }
-  @add_sweep(
-    grid,
-    Sweep { seeds: Piece { strip, y: y - dy, bits: near }, dy: -dy },
-    edit pending,
-    is_next: true,
-  )
+  behind = @open_part(grid, Piece { strip, y: y - dy, bits: near })
+  if behind.bits != 0 { pending.add_turn(Sweep { seeds: behind, dy: -dy }) }
   Piece { strip, y: y + dy, bits: near }
 }
 
-// Crosses into a strip, by a bit in its first or last column.
-inline fn Flood.cross(self, grid: Grid, edge: Piece, dy: Step, edit pending: Deque<Sweep>) {
+// Crosses into a strip, by a bit in its first or last column. Seeds that aren't open may be added
+// too.
+inline fn Flood.cross(self, grid: Grid, edge: Piece, dy: Step, edit pending: Pending) {
   proved require @fits(grid), 0 <= edge.y < 1 << 56
+  claim every x: Int, y: Int { has_seed(pending, x, y) or not has_seed(old pending, x, y) }
   claim every x: Int, y: Int {
-    is_added = edge.has(x, edge.y) and @neighbors.allow(1, y - edge.y) and @terrain(grid).has(x, y)
-    has_seed(pending, x, y) == (has_seed(old pending, x, y) or is_added)
+    is_near = edge.has(x, edge.y) and @neighbors.allow(1, y - edge.y)
+    if has_seed(pending, x, y) {
+      has_seed(old pending, x, y) or is_near
+    } else {
+      not (is_near and @terrain(grid).has(x, y))
+    }
   }
 
-  @add_sweep(grid, Sweep { seeds: edge, dy }, edit pending)
+  Piece { strip, y, bits } = edge
+  var open = @open_bits(grid, strip, y), top = y, bottom = y
   if @neighbors == :sides_and_corners {
-    @add_sweep(grid, Sweep { seeds: Piece { ..edge, y: edge.y - 1 }, dy }, edit pending)
-    @add_sweep(grid, Sweep { seeds: Piece { ..edge, y: edge.y + 1 }, dy }, edit pending)
-  }
-}
-
-// Sweeps of the current strip go next, and the others last. With a stack, open space would leave
-// one pending for every word.
-inline fn Flood.add_sweep(
-  self,
-  grid: Grid,
-  sweep: Sweep,
-  edit pending: Deque<Sweep>,
-  is_next: Bool = false,
-) {
-  proved require @fits(grid)
-  claim every x: Int, y: Int {
-    is_added = sweep.seeds.has(x, y) and @terrain(grid).has(x, y)
-    has_seed(pending, x, y) == (has_seed(old pending, x, y) or is_added)
+    (top, bottom) = (y - 1, y + 1)
+    open |= @open_bits(grid, strip, top) | @open_bits(grid, strip, bottom)
   }
 
-  seeds = @open_part(grid, sweep.seeds)
-  if seeds.bits != 0 { enqueue(edit pending, Sweep { ..sweep, seeds }, is_next) }
+  if masked(open, bits) != 0 {
+    pending.add_crossing(Crossing { strip, bits, top, bottom, dy })
+  }
 }
 
 inline fn Flood.open_part(self, grid: Grid, piece: Piece) -> Piece {

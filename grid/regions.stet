@@ -146,7 +146,7 @@ pub simd fn Grid.flood(
     part_has_the_region(flood.terrain(self), terrain, from)
   }
 
-  var pending = Deque<Sweep>()
+  var pending = Pending {}
   flood.flip_region(edit self, from, edit pending).count
 }
 

@@ -10,10 +10,10 @@ type Survey {
   excerpt: Grid,
   // No bit before this one in reading order is open.
   cursor: Point,
-  pending: Deque<Sweep> = Deque(),
+  pending: Pending = Pending {},
 }
   claim @flood.fits(@excerpt)
-    and @pending.size == 0
+    and @pending.is_empty()
     and @flood.window.contains(@cursor.x, @cursor.y)
   claim @flood.terrain(@excerpt).is_rest_of(@terrain)
   claim every x: Int, y: Int {

@@ -40,7 +40,7 @@ spec fn is_flooding(
   before: Terrain,
   now: Terrain,
   start: Point,
-  pending: Deque<Sweep>,
+  pending: Pending,
   seeds: Piece,
 ) -> Bool {
   before.is_like(now)
@@ -73,16 +73,10 @@ spec fn Tally.is_partway(self, before: Terrain, now: Terrain, start: Point) -> B
     }
 }
 
-proof fn flood_starts(
-  before: Terrain,
-  start: Point,
-  pending: Deque<Sweep>,
-  seeds: Piece,
-  tally: Tally,
-) {
+proof fn flood_starts(before: Terrain, start: Point, pending: Pending, seeds: Piece, tally: Tally) {
   require before.has(start.x, start.y),
     everywhere.has(start.x, start.y),
-    pending.size == 0,
+    pending.is_empty(),
     tally == Tally.new(start)
   require every x: Int, y: Int { seeds.has(x, y) == (x == start.x and y == start.y) }
   claim is_flooding(before, before, start, pending, seeds)
@@ -95,7 +89,7 @@ proof fn runs_are_in_the_region(
   before: Terrain,
   now: Terrain,
   start: Point,
-  pending: Deque<Sweep>,
+  pending: Pending,
   seeds: Piece,
   open: Piece,
   piece: Piece,
@@ -148,10 +142,10 @@ proof fn flip_keeps_flooding(
   now: Terrain,
   next: Terrain,
   start: Point,
-  pending: Deque<Sweep>,
+  pending: Pending,
   seeds: Piece,
   piece: Piece,
-  next_pending: Deque<Sweep>,
+  next_pending: Pending,
   next_seeds: Piece,
 ) {
   require is_flooding(before, now, start, pending, seeds), now.flips_to(next, piece)
@@ -216,12 +210,12 @@ proof fn flood_ends(
   before: Terrain,
   now: Terrain,
   start: Point,
-  pending: Deque<Sweep>,
+  pending: Pending,
   seeds: Piece,
   tally: Tally,
 ) {
   require is_flooding(before, now, start, pending, seeds), tally.is_partway(before, now, start)
-  require pending.size == 0, every x: Int, y: Int { not (seeds.has(x, y) and now.has(x, y)) }
+  require pending.is_empty(), every x: Int, y: Int { not (seeds.has(x, y) and now.has(x, y)) }
   claim every x: Int, y: Int {
     (now.is_set(x, y) != before.is_set(x, y)) == before.joins(start, x, y)
   }
