@@ -47,12 +47,7 @@ inline fn Flood.flip_region(self, edit grid: Grid, start: Point, edit pending: P
 
   claim result.describes(before, start) and @terrain(grid).count() < before.count()
 
-  first_bit = with_bit(0, start.x % word_bits, true)
-  var sweep = Sweep {
-    seeds: Piece { strip: start.x / word_bits, y: start.y, bits: first_bit },
-    dy: 1,
-  }
-
+  var sweep = Sweep { seeds: Piece.at(start.x, start.y), dy: 1 }
   var tally = Tally.new(start)
   proof flood_starts(before, start, pending, sweep.seeds, tally)
   loop {
@@ -96,7 +91,7 @@ inline fn Flood.flip_region(self, edit grid: Grid, start: Point, edit pending: P
       }
     } else {
       proof if pending.is_empty() { flood_ends(before, now, start, pending, seeds, tally) }
-      sweep = pending.next_sweep() else return tally
+      sweep = @next_sweep(grid, edit pending) else return tally
     }
   }
 }
@@ -167,6 +162,7 @@ inline fn Flood.branch(self, grid: Grid, piece: Piece, dy: Step, edit pending: P
 // too.
 inline fn Flood.cross(self, grid: Grid, edge: Piece, dy: Step, edit pending: Pending) {
   proved require @fits(grid), 0 <= edge.y < 1 << 56
+  proved require edge.bits == mask_through(0) or edge.bits == mask_from(word_bits - 1)
   claim every x: Int, y: Int { has_seed(pending, x, y) or not has_seed(old pending, x, y) }
   claim every x: Int, y: Int {
     is_near = edge.has(x, edge.y) and @neighbors.allow(1, y - edge.y)
@@ -185,7 +181,7 @@ inline fn Flood.cross(self, grid: Grid, edge: Piece, dy: Step, edit pending: Pen
   }
 
   if masked(open, bits) != 0 {
-    pending.add_crossing(Crossing { strip, bits, top, bottom, dy })
+    pending.add_crossing(Crossing { x: first_column(strip, bits), top, bottom, dy })
   }
 }
 

@@ -5,6 +5,13 @@ part of bitgrid
 // Some bits of the word for row y of a strip. It may be just outside the grid.
 data Piece { strip: Int, y: Int, bits: u64 }
 
+// Returns the piece that has just this position.
+inline fn Piece.at(x: Size, y: Int) -> Piece {
+  claim every column: Int, row: Int { result.has(column, row) == (column == x and row == y) }
+
+  Piece { strip: x / word_bits, y, bits: with_bit(0, x % word_bits, true) }
+}
+
 spec fn Piece.has(self, x: Int, y: Int) -> Bool {
   @spans(x, y) and bit_at(@bits, x - @strip * word_bits)
 }

@@ -8,13 +8,11 @@ data Sweep { seeds: Piece, dy: Step }
 
 type Step = Int where it == -1 or it == 1
 
-// Seeds at the edge of a strip, which are the same bits of each row from `top` to `bottom`. A sweep
-// for each row would take more memory than a narrow grid does.
-data Crossing { strip: Int, bits: u64, top: Offset, bottom: Offset, dy: Step } where top <= bottom
+// Seeds in a strip's first or last column, from row `top` to row `bottom`. A sweep for each of them
+// would take more memory than a narrow grid does.
+data Crossing { x: Size, top: Offset, bottom: Offset, dy: Step } where top <= bottom
 
-spec fn Crossing.has(self, x: Int, y: Int) -> Bool {
-  @top <= y <= @bottom and Piece { strip: @strip, y: @top, bits: @bits }.has(x, @top)
-}
+spec fn Crossing.has(self, x: Int, y: Int) -> Bool { x == @x and @top <= y <= @bottom }
 
 // Takes in the other's rows if they meet or overlap its own, and returns whether it did.
 inline fn Crossing.absorb(edit self, other: Crossing) -> Bool {
@@ -22,8 +20,7 @@ inline fn Crossing.absorb(edit self, other: Crossing) -> Bool {
     @has(x, y) == ((old self).has(x, y) or (result and other.has(x, y)))
   }
 
-  if @strip != other.strip or @bits != other.bits { return false }
-  if other.top > @bottom + 1 or other.bottom < @top - 1 { return false }
+  if other.x != @x or other.top > @bottom + 1 or other.bottom < @top - 1 { return false }
   @top = min(@top, other.top)
   @bottom = max(@bottom, other.bottom)
   true
@@ -61,18 +58,31 @@ inline fn Pending.add_crossing(edit self, crossing: Crossing) {
   @crossings.push_back(crossing)
 }
 
-// Takes a turn, or else one row of a crossing.
-inline fn Pending.next_sweep(edit self) -> Sweep? {
-  claim (result is none) == (old self).is_empty() and (result is not none or @is_empty())
+// Takes a turn, or else one seed of a crossing.
+inline fn Flood.next_sweep(self, grid: Grid, edit pending: Pending) -> Sweep? {
+  proved require @fits(grid)
+  claim (result is none) == (old pending).is_empty() and (result is not none or pending.is_empty())
   claim every x: Int, y: Int {
-    has_seed(old self, x, y)
-      == (has_seed(self, x, y) or (result is some(sweep) and sweep.seeds.has(x, y)))
+    if has_seed(pending, x, y) or (result is some(sweep) and sweep.seeds.has(x, y)) {
+      has_seed(old pending, x, y)
+    } else {
+      not (has_seed(old pending, x, y) and @terrain(grid).has(x, y))
+    }
   }
 
-  if @turns.pop() is some(turn) { return turn }
-  Crossing { strip, bits, top, bottom, dy } = try @crossings.first()
-  if top < bottom { @crossings[0].top = top + 1 } else { @crossings.pop_front() }
-  Sweep { seeds: Piece { strip, y: top, bits }, dy }
+  if pending.turns.pop() is some(turn) { return turn }
+  Crossing { x, top, bottom, dy } = try pending.crossings.first()
+
+  // The sweep from a crossing's first seed has usually flipped the rest.
+  var y = top
+  while y < bottom and @open_part(grid, Piece.at(x, y)).bits == 0 {
+    invariant top <= y <= bottom and every row in top..y { not @terrain(grid).has(x, row) }
+
+    y += 1
+  }
+
+  if y < bottom { pending.crossings[0].top = y + 1 } else { pending.crossings.pop_front() }
+  Sweep { seeds: Piece.at(x, y), dy }
 }
 
 fn Pending.rows_in_first_crossing(self) -> Int {
