@@ -1,8 +1,9 @@
 // What calls cost, going by the bytes that they allocate. Unlike a time, that's the same on every
 // run. It counts memory that was freed again, so it's never less than a call's peak.
-import bitgrid { Grid, Neighbors, Point }
+import bitgrid { Grid, Neighbors, PickedRegion, Point, Rect }
 import random { Rng }
 import sim
+import ./plain_regions { region }
 
 // Returns about how much memory a grid's words take.
 fn bytes_of(grid: Grid) -> Int { grid.width.ceil_div(64) * 8 * grid.height }
@@ -47,4 +48,32 @@ test "the other calls on open space add less than that to their three copies" (s
   expect sim.bytes_allocated(() => { _ = grid.region_at(at, neighbors) }) < most
   expect sim.bytes_allocated(() => { _ = grid.reached_by(dot, at, true, neighbors) }) < most
   expect sim.bytes_allocated(() => { _ = grid.without_specks(Int.max_value(), neighbors) }) < most
+}
+
+// Returns a square grid with a level or upright line from each of the points to the next.
+fn with_path(side: Size, points: [Point]) -> Grid {
+  var grid = Grid.new(side, side)
+  for i in 1..points.size {
+    (a, b) = (points[i - 1], points[i])
+    (width, height) = ((a.x - b.x).abs() + 1, (a.y - b.y).abs() + 1)
+    grid.fill(Rect { x: min(a.x, b.x), y: min(a.y, b.y), width, height })
+  }
+
+  grid
+}
+
+test "picking a hooked line on a huge grid adds under 30 MB" {
+  corners = [
+    (32_000, 32_000),
+    (29_700, 32_000),
+    (29_700, 29_700),
+    (32_020, 29_700),
+    (32_020, 32_020),
+  ].map(((x, y)) => Point { x, y })
+  grid = with_path(64_000, corners)
+  hook = region((29_700, 29_700), 9241, (29_700, 29_700, 2321, 2321))
+  expected = PickedRegion { region: hook, mask: grid.cropped(hook.box) }
+  for at in corners {
+    expect sim.bytes_allocated(() => { expect grid.region_at(at) == expected }) < 30_000_000
+  }
 }
