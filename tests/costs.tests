@@ -77,3 +77,43 @@ test "picking a hooked line on a huge grid adds under 30 MB" {
     expect sim.bytes_allocated(() => { expect grid.region_at(at) == expected }) < 30_000_000
   }
 }
+
+// Returns the corners of a path that starts anywhere in a square, goes nearly to each of its edges
+// in turn, and may then wander inside it.
+fn any_winding_path(edit rng: Rng, side: Size) -> List<Point> {
+  var at = Point { x: rng.below(side), y: rng.below(side) }
+  var points: List<Point> = [at]
+  first = rng.below(4)
+  for turn in first..first + rng.between(4, 9) {
+    gap = rng.below(if turn < first + 4 { 20 } else { side })
+    to = if turn % 4 < 2 { gap } else { side - 1 - gap }
+    if turn % 2 == 0 { at.x = to } else { at.y = to }
+    points.push(at)
+  }
+
+  points
+}
+
+// Returns the most that a pick from one of the path's corners allocates, with a margin around its
+// square. A solid region fills the whole square.
+fn cost_of_picking(path: [Point], side: Size, margin: Size, is_solid: Bool) -> Int {
+  corners = path.map(point => Point { x: margin + point.x, y: margin + point.y })
+  var grid = with_path(side + 2 * margin, corners), most = 0
+  if is_solid {
+    grid.fill(Rect { x: margin, y: margin, width: side, height: side })
+  }
+
+  for at in corners {
+    most = max(most, sim.bytes_allocated(() => { _ = grid.region_at(at) }))
+  }
+
+  most
+}
+
+test "a pick costs a large grid at most a few times what it costs a small one" (seed: u64) {
+  var rng = random.new(seed)
+  (side, is_solid) = (rng.between(100, 500), rng.chance(0.3))
+  path = any_winding_path(edit rng, side)
+  on_small = cost_of_picking(path, side, margin: side / 2, is_solid: is_solid)
+  expect cost_of_picking(path, side, margin: 8 * side, is_solid: is_solid) <= 3 * on_small
+}
