@@ -68,15 +68,18 @@ pub fn Window.widened(self, box: Rect, limit: Window) -> Window {
   }
 }
 
-// The step grows with the size, so a search that starts again after each one costs about as much as
-// its last try.
+// The step grows with the box, so a search that starts again after each one costs only a few times
+// as much as its last try. One that grew with the interval would count the earlier steps again.
 fn Interval.widened(self, start: Int, length: Size, limit: Interval) -> Interval {
   require limit.start <= @start, @end <= limit.end
   claim limit.start <= result.start <= @start and @end <= result.end <= limit.end
   claim (result.start == @start) == (start > @start or @start == limit.start)
   claim (result.end == @end) == (start + length < @end or @end == limit.end)
 
-  step = 3 * @size() + 12
+  step = length + 12
+
+  // A box that fills the interval may well go on to the limit, so this skips the last two tries.
+  if start <= @start and start >= @end - length and limit.size() <= 5 * step { return limit }
   Interval {
     start: if start > @start { @start } else { max(@start - step, limit.start) },
     end: if start < @end - length { @end } else { min(@end + step, limit.end) },
