@@ -40,6 +40,7 @@ None.
 - Removing the regions of fewer than 1 bit, or of fewer than any lower number, removes none.
 - A lone bit is a region of 1 bit, with corners too, so it's removed like any other speck.
 - From any of a region's points, picking it on a large grid takes at most a few times the time and memory that it does on one twice as wide and tall as its box.
+- Growing or shrinking a 3 by 1,000,000 grid by a square of any radius up to its height takes under a second.
 - A slide stops at the last offset that fits in an Int, with no contact. It may cost one overlap test for each step over the grid, however large the mask is.
 - A negative width, height or radius panics in the caller.
 - A grid, crop, pattern or picture that's too large for memory ends the program.
