@@ -20,7 +20,7 @@ pub fn Grid.grown(self, pattern: Pattern, outside: Bool = false) -> Grid {
 
   reflected = pattern.reflected()
   if reflected.centered_lines() is some(lines) { return @smeared(lines, outside, (a, b) => a | b) }
-  var grown = @gathered(reflected, :union, neutral: false)
+  var grown = @combined(reflected, :union, neutral: false)
   if outside { grown.fill_outside(reflected.room_in(@bounds()), true) }
   grown
 }
@@ -38,7 +38,7 @@ pub fn Grid.shrunk(self, pattern: Pattern, outside: Bool = false) -> Grid {
   }
 
   if pattern.centered_lines() is some(lines) { return @smeared(lines, outside, (a, b) => a & b) }
-  var shrunk = @gathered(pattern, :intersect, neutral: true)
+  var shrunk = @combined(pattern, :intersect, neutral: true)
   if not outside { shrunk.fill_outside(pattern.room_in(@bounds()), false) }
   shrunk
 }
@@ -87,6 +87,36 @@ fn Grid.smeared(self, lines: [Line], outside: Bool, combine: pure fn(u64, u64) -
   }
 
   draft.finish()
+}
+
+// Gives the same answer as `gathered`. But a square's rows are all alike, so this gathers just one
+// of them, and then spreads it up and down.
+fn Grid.combined(self, pattern: Pattern, op: Op, neutral: Bool) -> Grid {
+  proved require op == if neutral { Op.intersect } else { Op.union }
+  claim result.bounds() == @bounds()
+  claim every x in 0..@width, y in 0..@height {
+    (result.is_set(x, y) != neutral)
+      == any run in pattern.runs { run.covers(self, x, y, not neutral, neutral) }
+  }
+
+  radius = pattern.square_radius() else return @gathered(pattern, op, neutral)
+  var combined = @gathered(Pattern { runs: [pattern.runs[radius]] }, op, neutral)
+  spec rows = combined
+  var reach = 0
+  while reach < radius {
+    invariant 0 <= reach <= radius and combined.is_spread_of(rows, reach, neutral)
+
+    step = min(reach + 1, radius - reach)
+    spec before = combined
+    combined.copy_within(@bounds(), Point { x: 0, y: -step }, op)
+    spec between = combined
+    combined.copy_within(@bounds(), Point { x: 0, y: step }, op)
+    proof spread_grows(rows, before, between, combined, reach, step, neutral)
+    reach += step
+  }
+
+  proof spread_rows_make_a_square(self, pattern, rows, combined, radius, neutral)
+  combined
 }
 
 // A band of rows has about this many words, so that it stays in the processor's nearest cache. But

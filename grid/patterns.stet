@@ -106,6 +106,12 @@ fn Pattern.reflected(self) -> Pattern {
   claim every x: Int, y: Int { result.has(x, y) == @has(-x, -y) }
   claim every x: Int, y: Int { @has(x, y) == result.has(-x, -y) }
 
+  // A square is its own reflection, and `square_radius` knows it only with its top row first.
+  if @square_radius() is some(radius) {
+    proof square_has_its_positions(self, radius)
+    return self
+  }
+
   Pattern { runs: @runs.map(run => Run { ..run, x: 1 - run.x - run.length, y: -run.y }) }
 }
 
@@ -122,6 +128,25 @@ fn Pattern.centered_lines(self) -> List<Line>? {
     @runs.all(run => run.length == 1 - 2 * run.x and max(-run.x, run.y.abs()) <= max_reach)
   if @runs.is_empty() or not is_suited { return none }
   @runs.map(run => Line { y: run.y, reach: -run.x })
+}
+
+// Returns the pattern's radius, if it's a square with the origin in its middle.
+fn Pattern.square_radius(self) -> Size? {
+  claim if result is some(radius) { @is_square(radius) }
+
+  radius = @runs.size / 2
+  if @runs.size != 2 * radius + 1 { return none }
+  for i, run in @runs {
+    if run != (Run { x: -radius, y: i - radius, length: @runs.size }) { return none }
+  }
+
+  radius
+}
+
+spec fn Pattern.is_square(self, radius: Size) -> Bool {
+  @runs.size == 2 * radius + 1 and every i, run in @runs {
+    run.x == -radius and run.y == i - radius and run.length == 2 * radius + 1
+  }
 }
 
 // Returns where the origin can be in `area` with none of the pattern sticking out.

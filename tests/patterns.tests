@@ -190,6 +190,18 @@ test "no seam shows when a large square, diamond or disc takes several bands" {
   expect_stamped_results(dots, figure, radius)
 }
 
+test "a large square that's drawn, or nearly one, is stamped as it's drawn" {
+  var shape = Grid.filled_by(each(67, 68), each(67, 68), (_, _) => true)
+  shape.set(0, each(0, 33), each(true, false))
+  origin = Point { x: each(33, 34), y: each(33, 34) }
+  var dot = Grid.new(80, 80), stamp = Grid.new(80, 80)
+  dot.set(40, 40)
+  stamp.draw(shape, Point { x: 40 - origin.x, y: 40 - origin.y })
+  pattern = Pattern.new(shape, origin)
+  expect dot.grown(pattern) == stamp
+  expect stamp.shrunk(pattern) == dot
+}
+
 test "a disc of a great radius is made without drawing it" {
   expect Grid.parse("#.").grown(Pattern.disc(300_000)) == Grid.parse("##")
 }

@@ -88,6 +88,64 @@ proof fn run_is_gathered(
   }
 }
 
+// Whether each bit of this grid stands for those of `rows` that are up to `reach` above or below
+// it.
+spec fn Grid.is_spread_of(self, rows: Grid, reach: Int, neutral: Bool) -> Bool {
+  @bounds() == rows.bounds() and every x in 0..@width, y in 0..@height {
+    (@is_set(x, y) != neutral)
+      == any row in y - reach..y + reach + 1 { rows.bit_or(x, row, neutral) != neutral }
+  }
+}
+
+proof fn spread_grows(
+  rows: Grid,
+  before: Grid,
+  between: Grid,
+  after: Grid,
+  reach: Int,
+  step: Int,
+  neutral: Bool,
+) {
+  require 0 < step <= reach + 1, before.is_spread_of(rows, reach, neutral)
+  require between.is_merger(before, before, 0, step, neutral)
+  require after.is_merger(between, between, 0, -step, neutral)
+  claim after.is_spread_of(rows, reach + step, neutral)
+}
+
+proof fn square_has_its_positions(square: Pattern, radius: Size) {
+  require square.is_square(radius)
+  claim every x: Int, y: Int { square.has(x, y) == (max(x.abs(), y.abs()) <= radius) } by {
+    if y.abs() <= radius {
+      prove square.runs[y + radius].has(x, y) == (x.abs() <= radius)
+    }
+  }
+}
+
+proof fn spread_rows_make_a_square(
+  grid: Grid,
+  square: Pattern,
+  rows: Grid,
+  spread: Grid,
+  radius: Size,
+  neutral: Bool,
+) {
+  require square.is_square(radius), spread.is_spread_of(rows, radius, neutral)
+  require rows.bounds() == grid.bounds()
+  require every x in 0..grid.width, y in 0..grid.height {
+    (rows.is_set(x, y) != neutral) == square.runs[radius].covers(grid, x, y, not neutral, neutral)
+  }
+
+  claim every x in 0..grid.width, y in 0..grid.height {
+    (spread.is_set(x, y) != neutral)
+      == any run in square.runs { run.covers(grid, x, y, not neutral, neutral) }
+  } by {
+    prove every row in y - radius..y + radius + 1 {
+      (rows.bit_or(x, row, neutral) != neutral)
+        == square.runs[row - y + radius].covers(grid, x, y, not neutral, neutral)
+    }
+  }
+}
+
 // Whether a pattern of centered lines covers a bit that is `value` when its origin is at (x, y).
 spec fn Grid.lines_find(self, lines: [Line], x: Int, y: Int, value: Bool, outside: Bool) -> Bool {
   any line in lines {
