@@ -11,6 +11,12 @@ test "a flood goes around a wall" {
   expect grid == picture("###/###/###")
 }
 
+test "a flood joins by sides unless it's told otherwise" {
+  var grid = picture("#./.#")
+  expect grid.flood(corner, false) == 1
+  expect grid == picture("../.#")
+}
+
 test "a flood can't go around a wall outside its rectangle" {
   var grid = picture(".#./.#./...")
   expect grid.flood(corner, within: Rect { x: -5, y: -5, width: 100, height: 7 }) == 2

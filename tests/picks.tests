@@ -25,6 +25,11 @@ test "a picked region's mask leaves out the others in its box" {
   expect grid.region_at(Point { x: 5, y: 0 }) is none
 }
 
+test "a pick joins by sides unless it's told otherwise" {
+  expect picture("#./.#").region_at(Point { x: 0, y: 0 })
+    == PickedRegion { region: region((0, 0), 1, (0, 0, 1, 1)), mask: picture("#") }
+}
+
 test "a point that's far away, or outside the rectangle, has no region" {
   grid = Grid.new(70, 3)
   at = each(far_away)

@@ -8,6 +8,10 @@ test "a mask reaches the regions that are under its set bits" {
     == picture("###..../#.#..../###..../....##./....##.")
 }
 
+test "a mask reaches by sides unless it's told otherwise" {
+  expect picture("#./.#").reached_by(picture("#"), Point { x: 0, y: 0 }) == picture("#./..")
+}
+
 test "a mask may hang over the edge" {
   expect ring_and_specks().reached_by(picture("##"), Point { x: -1, y: 4 })
     == picture("......./......./......./......./#......")
