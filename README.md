@@ -104,15 +104,20 @@ bench/jobs has three callers' jobs. Build it with `stet build bench/jobs/main.st
 
 bench/main.stet times single calls, here with AVX-512.
 
-| Grid | 32 by 32 | 1,024 by 1,024 | 16,384 by 16,384 | 100,000 by 3 |
-|-|-:|-:|-:|-:|
-| `draw`, unaligned | 21 ns | 4 µs | 4.5 ms | 12 µs |
-| `touches`, with no contact | 13 ns | 4 µs | 2 ms | 5 µs |
-| `count_in` | 9 ns | 3 µs | 2 ms | 1 µs |
-| `transposed` | 30 ns | 5 µs | 7 ms | 30 µs |
-| `grown` by a 3 by 3 square | 130 ns | 6 µs | 8 ms | 30 µs |
+| Grid | 32 by 32 | 1,024 by 1,024 | 16,384 by 16,384 | 100,000 by 3 | 3 by 100,000 |
+|-|-:|-:|-:|-:|-:|
+| `draw`, unaligned | 21 ns | 4 µs | 4.5 ms | 12 µs | 24 µs |
+| `touches`, with no contact | 13 ns | 4 µs | 2 ms | 5 µs | 24 µs |
+| `count_in` | 9 ns | 3 µs | 2 ms | 1 µs | 11 µs |
+| `transposed` | 30 ns | 5 µs | 7 ms | 30 µs | 33 µs |
+| `grown` by a 3 by 3 square | 130 ns | 6 µs | 8 ms | 30 µs | 36 µs |
 
-A long rectangle of only a few rows is the worst shape, since it leaves most of each vector unused. If you can choose, make such a grid tall. Squares, diamonds and discs up to radius 32 are applied in one pass over the grid, and most other patterns take a few times as long. A pattern may be far larger than the grid, since it costs about one copy for each of its horizontal runs, however long they are.
+A long, thin grid costs the most for each bit, whichever way up it is. One of only a few rows leaves most of each vector unused. One of only a few columns leaves most of each word unused, since a row takes 8 bytes for every 64 columns or part of that. So 3 by 1,000,000 takes as much time and memory as 64 by 1,000,000 does, which is 8 MB, against 375 KB on its side.
+
+What growing and shrinking cost depends on the pattern, which may be far larger than the grid.
+- Squares, diamonds and discs up to radius 32 are applied in one pass over the grid.
+- A larger square costs a few copies of the grid each time that its radius doubles. On 3 by 1,000,000, either way up, any radius up to a million takes under 0.1 s.
+- Any other pattern may cost a copy or two of the grid for each of its horizontal runs, however long they are. A diamond or a disc has a run in each row, so a large one is slow, above all on a tall grid. A disc of radius 1,000 takes 0.4 s on 3 by 1,000,000, and 10 ms on its side. Ten times the radius takes ten times as long.
 
 A slide costs about one overlap test for each step on which the mask's rectangle overlaps the grid, however large the mask is. It skips the other steps, and tests a mask that stands still only once, so a distant start or a high limit adds no time.
 
@@ -121,14 +126,26 @@ bench/regions/main.stet times the calls on regions, here on 4,000 by 4,000 bits,
 | Shape | Map | Snake | Noise, with corners | Checkerboard, with corners | Checkerboard, by sides |
 |-|-:|-:|-:|-:|-:|
 | A flood by hand, a bit at a time | 83 ms | 38 ms | | | |
-| `flood` | 3 ms | 41 ms | 22 ms | 3.5 ms | 160 ns |
-| `region_at` | 5.5 ms | 90 ms | 30 ms | 6 ms | 85 ns |
-| `regions` | 4.5 ms | 63 ms | 29 ms | 5 ms | 265 ms |
-| `reached_by` the top row | 5.5 ms | 65 ms | 28 ms | 6 ms | 1.3 ms |
-| `without_specks` | 4.5 ms | 64 ms | 30 ms | 5 ms | 310 ms |
+| `flood` | 2.5 ms | 37 ms | 21 ms | 2.5 ms | 160 ns |
+| `region_at` | 4 ms | 80 ms | 28 ms | 4 ms | 85 ns |
+| `regions` | 3.5 ms | 60 ms | 27 ms | 3.5 ms | 265 ms |
+| `reached_by` the top row | 4.5 ms | 62 ms | 26 ms | 4.5 ms | 1.3 ms |
+| `without_specks` | 4 ms | 60 ms | 28 ms | 4 ms | 310 ms |
 | `with_holes_filled` | 1.5 ms | 66 ms | 2 ms | 1.5 ms | 7 ms |
 
-A flood takes up to a word at a time, so it gains nothing on an upright passage that's one bit wide. `flood` costs only as much as its region, and `region_at` as much as the region's box, however large the grid is. The calls other than `flood` work on up to three copies of the part that they look at. A listed region takes 56 bytes, which is 450 MB for the eight million squares of that checkerboard.
+A flood takes up to a word at a time, so it gains nothing on an upright passage that's one bit wide. `flood` costs only as much as its region, and `region_at` a few times as much as the region's box, from any point and however large the grid is. A pick looks at no more than three times the box's width and height, or five times where that takes it right across the grid. For that, count each side of the box as 12 bits longer than it is.
+
+`flood` works in place, and the other calls on up to three copies of the part that they look at, though `reached_by` always returns a grid of the whole size. A listed region takes 56 bytes, which is 450 MB for the eight million squares of that checkerboard.
+
+Each of these calls also keeps 32 bytes for each opening that it has passed and has yet to go into. In open space that's a few hundred bytes in all, from any point, on a tall grid or a wide one, with or without corners. A shape with many openings can take more than the grid itself does, above all on a tall, narrow grid. Here is what floods were measured to add, as a multiple of the grid's memory.
+
+| Shape | Tall, and 64 to 192 wide | 4,000 by 4,000 | 500,000 by 128 |
+|-|-:|-:|-:|
+| Open space with one bit in 100 blocked | 0.2 | 0.1 | under 0.1 |
+| Dense noise, or a comb with a tooth in every other row | up to 4 | 0.3 | under 0.1 |
+| An upright snake with a barb in every third row | up to 22 | 0.5 | under 0.1 |
+
+For no shape do the openings take more than eight times the grid's memory, plus 1 KB for each of the region's rows. The lists that hold them may take up to three times that as they grow, and `without_specks` has two sets of those.
 
 ## What's proved
 These hold for grids of every size, at every alignment and offset. A grid's bits are those that `is_set` reports.
@@ -164,8 +181,8 @@ These are compared with plain versions that go one bit at a time, on random grid
 - That `filled_by` asks its rule in reading order, and gives each bit its answer.
 - The line, the column and the sizes that a refusal reports.
 
-That each `Op`'s name has the result in the table above is tested for all four pairs of bits, and `Op.of` for all sixteen rules. The defaults are tested too, except for `neighbors` in `region_at`, `flood` and `reached_by`. Another test checks that squares, diamonds and discs up to radius 32 take the one-pass path. The proved calls are compared with plain versions too, and test/large.stet spot-checks a grid of a billion bits.
+That each `Op`'s name has the result in the table above is tested for all four pairs of bits, and `Op.of` for all sixteen rules. The defaults are tested too. Another test checks that squares, diamonds and discs up to radius 32 take the one-pass path, and test/tall_squares.stet times larger squares on long grids, either way up. The proved calls are compared with plain versions too, and test/large.stet spot-checks a grid of a billion bits.
 
 That a slide ends promptly from a distant start, or with the highest limit, is only tested.
 
-The stack, time and memory of the calls on regions aren't proved. None of them recurses, and test/large_regions.stet runs them on a large snake, spiral, maze, nested rings and checkerboard, and picks and floods small regions among a billion bits. Their memory was measured by hand.
+The stack, time and memory of the calls on regions aren't proved. None of them recurses, and test/large_regions.stet runs them on a large snake, spiral, maze, nested rings and checkerboard, and picks and floods small regions among a billion bits. test/tall_floods.stet checks their peak memory on a tall, clear grid. tests/costs.tests limits what they allocate in open space, either way up, and what a pick allocates on a large grid. The memory for other shapes was measured by hand.

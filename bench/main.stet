@@ -1,5 +1,5 @@
-// Times each operation on square grids of three sizes, and on a long, thin one. Give a word to time
-// only the cases that have it in their names.
+// Times each operation on square grids of three sizes, and on a long, thin one either way up. Give
+// a word to time only the cases that have it in their names.
 import bitgrid { Grid, Pattern, Point, Rect }
 import random
 import extra/timing
@@ -19,7 +19,7 @@ fn time_cases(width: Size, height: Size, filter: Str) -> timing.Report {
   var corner = Grid.new(width, height)
   corner.fill(Rect { x: width - 16, y: 0, width: 16, height: 2 })
   bytes = source.to_bytes()
-  offsets = timing.inputs_with_size([Point { x: 3, y: 1 }], "B", _ => bytes.size)
+  offsets = timing.inputs_with_size([Point { x: min(3, width / 2), y: 1 }], "B", _ => bytes.size)
   timing.run(timing.Options { time_per_case: 200ms, rounds: 10, filter }, (edit bench) => {
     bench.time("draw", offsets, at => grid.draw(source, at, :xor))
     bench.time("shift down", offsets, at => grid.shift(at.x, at.y))
@@ -42,7 +42,7 @@ fn time_cases(width: Size, height: Size, filter: Str) -> timing.Report {
 
 fn main() {
   filter = Env.args().first() else ""
-  for (width, height) in [(32, 32), (1024, 1024), (16_384, 16_384), (100_000, 3)] {
+  for (width, height) in [(32, 32), (1024, 1024), (16_384, 16_384), (100_000, 3), (3, 100_000)] {
     Console.print("{width} by {height}\n{time_cases(width, height, filter).text()}")
   }
 }
