@@ -52,6 +52,8 @@ inline fn Flood.flip_region(self, edit grid: Grid, start: Point, edit pending: P
   proof flood_starts(before, start, pending, sweep.seeds, tally)
   loop {
     invariant is_flooding(before, @terrain(grid), start, pending, sweep.seeds)
+
+    // The tally is that of the bits which have been flipped so far.
     invariant tally.is_partway(before, @terrain(grid), start)
     decreases (
       Int.max_value() - tally.count,

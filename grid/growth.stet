@@ -155,6 +155,8 @@ fn Grid.gathered(self, pattern: Pattern, op: Op, neutral: Bool) -> Grid {
     invariant gathered.bounds() == @bounds()
       and band.width == margin + @width
       and band.height == min(band_rows, @height)
+
+    // The bands above this one are finished.
     invariant gathered.has_gathered(self, pattern.runs, neutral, top, top, 0)
 
     band.draw(self, Point { x: margin, y: -top }, :replace)
@@ -169,6 +171,8 @@ fn Grid.gathered(self, pattern: Pattern, op: Op, neutral: Bool) -> Grid {
         and band.width == margin + @width
         and band.height == min(band_rows, @height)
       invariant reach == if i == 0 { 1 } else { min(pattern.runs[i - 1].length, 2 * @width - 1) }
+
+      // Each bit of the band stands for `reach` of the grid's.
       invariant band.sums_up(self, top, reach, neutral)
       invariant gathered.has_gathered(self, pattern.runs, neutral, top, top + band.height, i)
 
