@@ -181,7 +181,7 @@ These are compared with plain versions that go one bit at a time, on random grid
 - That `filled_by` asks its rule in reading order, and gives each bit its answer.
 - The line, the column and the sizes that a refusal reports.
 
-That each `Op`'s name has the result in the table above is tested for all four pairs of bits, and `Op.of` for all sixteen rules. The defaults are tested too. Another test checks that squares, diamonds and discs up to radius 32 take the one-pass path, and test/tall_squares.stet times larger squares on long grids, either way up. The proved calls are compared with plain versions too, and test/large.stet spot-checks a grid of a billion bits.
+That each `Op`'s name has the result in the table above is tested for all four pairs of bits, and `Op.of` for all sixteen rules. The defaults are tested too. Another test checks that squares, diamonds and discs up to radius 32 take the one-pass path, and test/tall_squares.sh times larger squares on long grids, either way up. The proved calls are compared with plain versions too, and test/large.stet spot-checks a grid of a billion bits.
 
 That a slide ends promptly from a distant start, or with the highest limit, is only tested.
 
