@@ -121,17 +121,17 @@ What growing and shrinking cost depends on the pattern, which may be far larger 
 
 A slide costs about one overlap test for each step on which the mask's rectangle overlaps the grid, however large the mask is. It skips the other steps, and tests a mask that stands still only once, so a distant start or a high limit adds no time.
 
-bench/regions/main.stet times the calls on regions, here on 4,000 by 4,000 bits, as the best of three runs. The map's set bits are the free space around 3,000 scattered boxes, and the snake is one bit wide.
+bench/regions/main.stet times the calls on regions, here on 4,000 by 4,000 bits and from the top left corner, as the best of six runs. The map's set bits are the free space around 3,000 scattered boxes, and the snake is one bit wide.
 
 | Shape | Map | Snake | Noise, with corners | Checkerboard, with corners | Checkerboard, by sides |
 |-|-:|-:|-:|-:|-:|
-| A flood by hand, a bit at a time | 83 ms | 38 ms | | | |
-| `flood` | 2.5 ms | 37 ms | 21 ms | 2.5 ms | 160 ns |
-| `region_at` | 4 ms | 80 ms | 28 ms | 4 ms | 85 ns |
-| `regions` | 3.5 ms | 60 ms | 27 ms | 3.5 ms | 265 ms |
-| `reached_by` the top row | 4.5 ms | 62 ms | 26 ms | 4.5 ms | 1.3 ms |
-| `without_specks` | 4 ms | 60 ms | 28 ms | 4 ms | 310 ms |
-| `with_holes_filled` | 1.5 ms | 66 ms | 2 ms | 1.5 ms | 7 ms |
+| A flood by hand, a bit at a time | 72 ms | 35 ms | | | |
+| `flood` | 2 ms | 34 ms | 20 ms | 2 ms | 130 ns |
+| `region_at` | 3.5 ms | 77 ms | 25 ms | 3.5 ms | 80 ns |
+| `regions` | 3.5 ms | 55 ms | 26 ms | 3.5 ms | 245 ms |
+| `reached_by` the top row | 4 ms | 57 ms | 25 ms | 4 ms | 1.2 ms |
+| `without_specks` | 3.5 ms | 55 ms | 27 ms | 3.5 ms | 290 ms |
+| `with_holes_filled` | 1.5 ms | 57 ms | 2 ms | 1.5 ms | 4.5 ms |
 
 A flood takes up to a word at a time, so it gains nothing on an upright passage that's one bit wide. `flood` costs only as much as its region, and `region_at` a few times as much as the region's box, from any point and however large the grid is. A pick looks at no more than three times the box's width and height, or five times where that takes it right across the grid. For that, count each side of the box as 12 bits longer than it is.
 
