@@ -1,4 +1,4 @@
-import bitgrid { BadPicture, Grid, Pattern, Point }
+import bitgrid { Grid, Pattern, Point }
 import ./samples { longest_side }
 
 test "setting a bit changes that bit alone, on either side of a word's edge" {
@@ -40,23 +40,6 @@ test "grids of different sizes differ, even if they take the same words" {
   expect Grid.new(3, 2) != Grid.new(4, 2)
   expect Grid.new(64, 2) != Grid.new(128, 1)
   expect Grid.new(0, 2) != Grid.new(0, 3)
-}
-
-test "a picture is read, and shown again" {
-  grid = Grid.parse("#..\n.##\n")
-  expect (grid.width, grid.height) == (3, 2)
-  expect grid == Grid.filled_by(3, 2, (x, y) => (x == 0) == (y == 0))
-  expect "{grid}" == "#..\n.##"
-  expect Grid.parse("#..\r\n.##") == grid
-  expect Grid.parse("") == Grid.new(0, 0)
-}
-
-test "a bad picture's failure says where the problem is" {
-  expect Grid.parse("##\n#") fails :uneven_line(2)
-  expect Grid.parse("##\n##\n###") fails :uneven_line(3)
-  expect Grid.parse("###\n#.é") fails :unknown_character(2, 3)
-  expect "{BadPicture.uneven_line(2)}" == "line 2 isn't as long as the first"
-  expect "{BadPicture.unknown_character(2, 3)}" == "line 2, column 3 is neither # nor ."
 }
 
 // Such a grid takes no memory, so a loop over its long side would be all that a call spent time on.

@@ -1,7 +1,7 @@
 import bitgrid { Grid, Neighbors }
 import random
-import ./plain_regions { any_map, picture, plain_regions, ring_and_specks, with_points }
-import ./samples { longest_side }
+import ./plain_regions { any_map, plain_regions, ring_and_specks, with_points }
+import ./samples { longest_side, picture }
 
 test "a speck has fewer bits than the given number" {
   grid = ring_and_specks()
@@ -9,7 +9,7 @@ test "a speck has fewer bits than the given number" {
   expect grid.without_specks(5) == picture("###..../#.#..../###..../......./.......")
 }
 
-// The bit at (0, 4) has no neighbor even by a corner, so it goes (see NOTES.md).
+// The bit at (0, 4) has no neighbor even by a corner, so it goes.
 test "specks that meet at a corner can count as one region" {
   expect ring_and_specks().without_specks(2, :sides_and_corners)
     == picture("###...#/#.#..#./###..../....##./....##.")

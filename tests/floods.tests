@@ -1,7 +1,7 @@
 import bitgrid { Grid, Neighbors, Point, Rect }
 import random
-import ./plain_regions { any_limits, any_map, any_start, joined_points, picture, with_points }
-import ./samples { far_away, longest_side }
+import ./plain_regions { any_limits, any_map, any_start, joined_points, with_points }
+import ./samples { far_away, longest_side, picture }
 
 const corner = Point { x: 0, y: 0 }
 

@@ -1,9 +1,9 @@
 import bitgrid { Grid, Neighbors, PickedRegion, Point, Rect }
 import random
 import ./plain_regions {
-  any_limits, any_map, any_start, joined_points, picture, region, summary, with_points,
+  any_limits, any_map, any_start, joined_points, region, summary, with_points,
 }
-import ./samples { far_away }
+import ./samples { far_away, picture }
 
 fn plain_pick(grid: Grid, at: Point, neighbors: Neighbors, within: Rect) -> PickedRegion? {
   points = joined_points(grid, at, neighbors, within)

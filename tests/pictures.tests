@@ -2,6 +2,23 @@ import bitgrid { BadPicture, Grid }
 import random
 import ./samples { any_grid }
 
+test "a picture is read, and shown again" {
+  grid = Grid.parse("#..\n.##\n")
+  expect (grid.width, grid.height) == (3, 2)
+  expect grid == Grid.filled_by(3, 2, (x, y) => (x == 0) == (y == 0))
+  expect "{grid}" == "#..\n.##"
+  expect Grid.parse("#..\r\n.##") == grid
+  expect Grid.parse("") == Grid.new(0, 0)
+}
+
+test "a bad picture's failure says where the problem is" {
+  expect Grid.parse("##\n#") fails :uneven_line(2)
+  expect Grid.parse("##\n##\n###") fails :uneven_line(3)
+  expect Grid.parse("###\n#.é") fails :unknown_character(2, 3)
+  expect "{BadPicture.uneven_line(2)}" == "line 2 isn't as long as the first"
+  expect "{BadPicture.unknown_character(2, 3)}" == "line 2, column 3 is neither # nor ."
+}
+
 fn plain_text(grid: Grid) -> Text {
   var picture = ""
   for y in 0..grid.height {

@@ -1,10 +1,7 @@
 // A plain version of regions, which walks one bit at a time, and grids to try it on.
 import bitgrid { Grid, Neighbors, Point, Rect, Region }
 import random { Rng }
-import ./samples { any_grid, any_point, any_rect, is_inside, plain_bounding_box }
-
-// Reads a picture that has a slash between its rows.
-pub fn picture(rows: Str) -> Grid { Grid.parse(rows.replace("/", "\n")) }
+import ./samples { any_grid, any_point, any_rect, is_inside, picture, plain_bounding_box }
 
 // A ring, a block and three specks, of which two meet at a corner.
 pub fn ring_and_specks() -> Grid { picture("###...#/#.#..#./###..../....##./#...##.") }

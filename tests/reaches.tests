@@ -1,7 +1,7 @@
 import bitgrid { Grid, Neighbors, Point }
 import random
-import ./plain_regions { any_limits, any_map, picture, plain_regions, ring_and_specks, with_points }
-import ./samples { any_grid, any_point, far_away, longest_side }
+import ./plain_regions { any_limits, any_map, plain_regions, ring_and_specks, with_points }
+import ./samples { any_grid, any_point, far_away, longest_side, picture }
 
 test "a mask reaches the regions that are under its set bits" {
   expect ring_and_specks().reached_by(picture("#../..#"), Point { x: 2, y: 2 })

@@ -1,4 +1,4 @@
-// Random grids and rectangles for the other tests, which work out what they expect one bit at a
+// Grids, rectangles and helpers for the other tests, which work out what they expect one bit at a
 // time. They compare whole grids with `==`, so a stray bit in a row's padding fails them too.
 import bitgrid { Grid, Point, Rect }
 import random { Rng }
@@ -7,6 +7,9 @@ import random { Rng }
 pub const far_away = [Int.min_value(), Int.min_value() + 1, -(1 << 56), 1 << 56, Int.max_value()]
 
 pub const longest_side = 1 << 56
+
+// Reads a picture that has a slash between its rows.
+pub fn picture(rows: Str) -> Grid { Grid.parse(rows.replace("/", "\n")) }
 
 // Returns a grid in which each bit has the same chance of being set.
 pub fn noise(edit rng: Rng, width: Size, height: Size, density: F64 = 0.5) -> Grid {

@@ -1,7 +1,8 @@
 import bitgrid { Grid, Point, Slide }
 import random
-import ./plain_regions { picture }
-import ./samples { any_grid, any_length, any_point, far_away, longest_side, noise, set_points }
+import ./samples {
+  any_grid, any_length, any_point, far_away, longest_side, noise, picture, set_points,
+}
 
 fn yard() -> Grid { picture("......#./......#./......#./...#..#./########") }
 
@@ -70,7 +71,6 @@ test "a wide mask slides across the edges of words" {
 const lowest = Int.min_value()
 const highest = Int.max_value()
 
-// NOTES.md asks the owner about this.
 test "a slide stops at the last offset that fits in an Int" {
   expect yard().slide(dot(), xy(highest - 5, 0), xy(2, 1), 9) == unblocked(2, xy(highest - 1, 2))
   expect yard().slide(dot(), xy(0, lowest + 4), xy(1, -2), 9) == unblocked(2, xy(2, lowest))
