@@ -37,6 +37,23 @@ test "a flood doesn't go around a wall by the padding" {
   expect grid == Grid.filled_by(width, 3, (_, y) => y < 2)
 }
 
+test "a flood follows a zigzag along the edge of a word only by its corners" {
+  zigzag = Grid.filled_by(130, 6, (x, y) => x == 63 + y % 2)
+  (from, clear) = (Point { x: 64, y: 3 }, Grid.new(130, 6))
+  var grid = copy zigzag
+  expect grid.flood(from, false) == 1
+  expect grid == with_points(zigzag, [from], false)
+
+  grid = copy zigzag
+  expect grid.flood(from, false, :sides_and_corners) == 6
+  expect grid == clear
+
+  grid = copy zigzag
+  middle_rows = Rect { x: 0, y: 1, width: 130, height: 4 }
+  expect grid.flood(from, false, :sides_and_corners, middle_rows) == 4
+  expect grid == with_points(clear, [Point { x: 63, y: 0 }, Point { x: 64, y: 5 }], true)
+}
+
 test "a flood's point and rectangle may be far away" {
   at = each(far_away)
   var grid = Grid.new(70, 3)

@@ -1,6 +1,6 @@
-import bitgrid { Grid, Pattern, Point }
+import bitgrid { Grid, Pattern, Point, Rect }
 import random { Rng }
-import ./samples { any_grid, any_length, noise, set_points }
+import ./samples { any_grid, any_length, noise, picture, set_points }
 
 fn expect_plain_results(grid: Grid, shape: Grid, origin: Point) {
   pattern = Pattern.new(shape, origin)
@@ -31,6 +31,25 @@ test "a shape shrinks from the grid's edge, unless the outside is set" {
   full = Grid.parse("###\n###\n###")
   expect "{full.shrunk(Pattern.square(1))}" == "...\n.#.\n..."
   expect full.shrunk(Pattern.square(1), outside: true) == full
+}
+
+test "a large square grows and shrinks from the grid's edge too" {
+  (clear, full) = (Grid.new(100, 100), Grid.filled_by(100, 100, (_, _) => true))
+  middle = Rect { x: 40, y: 40, width: 20, height: 20 }
+  grown = clear.grown(Pattern.square(40), outside: true)
+  expect grown.count() == 9600 and grown.count_in(middle) == 0
+  expect clear.grown(Pattern.square(50), outside: true) == full
+
+  shrunk = full.shrunk(Pattern.square(40))
+  expect shrunk.count() == 400 and shrunk.bounding_box() == middle
+}
+
+test "a pattern's origin needn't be set" {
+  (pattern, dot) = (Pattern.new(picture("#.."), Point { x: 2, y: 0 }), picture("..#.."))
+  expect dot.grown(pattern) == picture("#....")
+  expect dot.shrunk(pattern) == picture("....#")
+  expect dot.grown(pattern, outside: true) == picture("#..##")
+  expect dot.shrunk(pattern, outside: true) == picture("##..#")
 }
 
 test "the ready-made patterns" {

@@ -38,6 +38,17 @@ test "a point that's far away, or outside the rectangle, has no region" {
   expect grid.region_at(Point { x: 0, y: 0 }, within: Rect { ..grid.bounds(), x: 1 }) is none
 }
 
+test "a pick's rectangle may cut its region on every side" {
+  full = Grid.filled_by(200, 200, (_, _) => true)
+  within = Rect { x: 60, y: 10, width: 70, height: 5 }
+  expect full.region_at(Point { x: 129, y: 14 }, within: within) == PickedRegion {
+    region: region((60, 10), 350, (60, 10, 70, 5)),
+    mask: Grid.filled_by(70, 5, (_, _) => true),
+  }
+
+  expect full.region_at(Point { x: 130, y: 14 }, within: within) is none
+}
+
 test "a pick follows a region that goes far in any direction, and comes back beside its start" {
   var hairpin = Grid.filled_by(700, 3, (x, y) => y != 1 or x == 699), at = Point { x: 0, y: 0 }
   if each(false, true) {

@@ -1,4 +1,4 @@
-import bitgrid { Grid, Neighbors, Point }
+import bitgrid { Grid, Neighbors, Point, Rect }
 import random
 import ./plain_regions { any_limits, any_map, plain_regions, ring_and_specks, with_points }
 import ./samples { any_grid, any_point, far_away, longest_side, picture }
@@ -20,6 +20,14 @@ test "a mask may hang over the edge" {
 test "a mask can reach clear regions" {
   expect ring_and_specks().reached_by(picture("##"), Point { x: 0, y: 1 }, false)
     == picture("......./.#...../......./......./.......")
+}
+
+test "a mask reaches nothing through or from the outside of its rectangle" {
+  (hook, dot) = (picture("###/..#/###"), picture("#"))
+  within = Rect { x: 0, y: 0, width: 2, height: 3 }
+  expect hook.reached_by(dot, Point { x: 0, y: 0 }) == hook
+  expect hook.reached_by(dot, Point { x: 0, y: 0 }, within: within) == picture("##./.../...")
+  expect hook.reached_by(dot, Point { x: 2, y: 0 }, within: within) == picture(".../.../...")
 }
 
 test "a mask that's far away reaches nothing" {

@@ -21,6 +21,17 @@ test "a piece drops until it lands" {
   expect yard().slide(tee(), xy(2, 0), xy(0, 1), 10) == blocked(1, xy(2, 1), xy(3, 3))
 }
 
+test "a piece that's dropped into a full well still touches it where it ends" {
+  (piece, full) = (picture("##"), picture(".#./###"))
+  expect full.slide(piece, xy(0, 0), xy(0, 1), 20) == blocked(0, xy(0, 0), xy(0, 1))
+  expect full.touches(piece, xy(0, 0))
+
+  var well = picture(".../.../.#./###")
+  expect well.slide(piece, xy(0, 0), xy(0, 1), 20) == blocked(1, xy(0, 1), xy(1, 2))
+  well.draw(piece, xy(0, 1))
+  expect well == picture(".../##./.#./###")
+}
+
 test "a slide doesn't test a step beyond its limit" {
   expect yard().slide(tee(), xy(0, 0), xy(0, 1), 2) == unblocked(2, xy(0, 2))
   expect yard().slide(tee(), xy(0, 0), xy(0, 1), 3) == blocked(2, xy(0, 2), xy(1, 4))

@@ -1,6 +1,6 @@
 import bitgrid { Grid }
 import random
-import ./samples { any_length, noise }
+import ./samples { any_length, noise, picture }
 
 fn expect_plain_transposition(grid: Grid) {
   expect grid.transposed() == Grid.filled_by(grid.height, grid.width, (x, y) => grid.is_set(y, x))
@@ -8,6 +8,14 @@ fn expect_plain_transposition(grid: Grid) {
 
 test "a transposition, worked by hand" {
   expect "{Grid.parse("##.\n..#").transposed()}" == "#.\n#.\n.#"
+}
+
+test "flipping a transposition makes a quarter turn either way" {
+  var clockwise = picture("##./..#").transposed(), counterclockwise = copy clockwise
+  clockwise.flip_horizontal()
+  counterclockwise.flip_vertical()
+  expect clockwise == picture(".#/.#/#.")
+  expect counterclockwise == picture(".#/#./#.")
 }
 
 test "a transposition agrees with a plain one" (seed: u64) {
