@@ -7,3 +7,14 @@ test "squares, diamonds and discs up to radius 32 take the one-pass path" {
     expect (pattern.reflected().centered_lines() is not none) == (radius <= 32)
   }
 }
+
+test "a square is known to be one, even if it's drawn with a margin or reflected" {
+  radius = each(0, 1, 33, 70)
+  side = 2 * radius + 1
+  var shape = Grid.new(side + 5, side + 3)
+  shape.fill(Rect { x: 2, y: 1, width: side, height: side })
+  drawn = Pattern.new(shape, Point { x: 2 + radius, y: 1 + radius })
+  for square in [Pattern.square(radius), drawn] {
+    expect square.square_radius == radius and square.reflected().square_radius == radius
+  }
+}

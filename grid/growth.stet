@@ -99,8 +99,9 @@ fn Grid.combined(self, pattern: Pattern, op: Op, neutral: Bool) -> Grid {
       == any run in pattern.runs { run.covers(self, x, y, not neutral, neutral) }
   }
 
-  radius = pattern.square_radius() else return @gathered(pattern, op, neutral)
-  var combined = @gathered(Pattern { runs: [pattern.runs[radius]] }, op, neutral)
+  radius = pattern.square_radius else return @gathered(pattern, op, neutral)
+  row = Run { x: -radius, y: 0, length: 2 * radius + 1 }
+  var combined = @gathered(Pattern { runs: [row] }, op, neutral)
   spec rows = combined
   var reach = 0
   while reach < radius {

@@ -3,9 +3,14 @@
 part of bitgrid
 
 // Some positions around an origin, also called a structuring element.
-pub type Pattern { runs: List<Run> }
+pub type Pattern {
+  runs: List<Run>,
+  // The radius, if this is a square with the origin in its middle.
+  square_radius: Size? = none,
+}
   // `gathered` can only lengthen its reach, so the runs are shortest first.
   claim every i in 1..@runs.size { @runs[i - 1].length <= @runs[i].length }
+  claim if @square_radius is some(radius) { make_a_square(@runs, radius) }
 
 // How far one of a grid's columns or rows is from another.
 type Offset = Int where -(1 << 56) <= it <= 1 << 56
@@ -92,13 +97,36 @@ fn Pattern.around(radius: Size, reach_of: pure fn(Int) -> Size) -> Pattern {
   Pattern.of_runs(runs)
 }
 
+// The runs come in reading order.
 fn Pattern.of_runs(take runs: List<Run>) -> Pattern {
   claim every x: Int, y: Int {
     result.has(x, y) == any run in old runs { run.has(x, y) }
   }
 
+  square_radius = radius_of_square(runs)
   runs.sort_by(run => run.length)
-  Pattern { runs }
+  Pattern { runs, square_radius }
+}
+
+// Returns a square's radius, if these are its rows from the top down, around the origin.
+fn radius_of_square(runs: [Run]) -> Size? {
+  claim if result is some(radius) { make_a_square(runs, radius) }
+
+  radius = runs.size / 2
+  if runs.size != 2 * radius + 1 { return none }
+  for i, run in runs {
+    if run != (Run { x: -radius, y: i - radius, length: runs.size }) { return none }
+  }
+
+  proof rows_make_a_square(runs, radius)
+  radius
+}
+
+// Whether the runs, in any order, have just the positions of a square around the origin.
+spec fn make_a_square(runs: [Run], radius: Size) -> Bool {
+  every x: Int, y: Int {
+    (any run in runs { run.has(x, y) }) == (max(x.abs(), y.abs()) <= radius)
+  }
 }
 
 // Returns the pattern after half a turn around its origin.
@@ -106,13 +134,7 @@ fn Pattern.reflected(self) -> Pattern {
   claim every x: Int, y: Int { result.has(x, y) == @has(-x, -y) }
   claim every x: Int, y: Int { @has(x, y) == result.has(-x, -y) }
 
-  // A square is its own reflection, and `square_radius` knows it only with its top row first.
-  if @square_radius() is some(radius) {
-    proof square_has_its_positions(self, radius)
-    return self
-  }
-
-  Pattern { runs: @runs.map(run => Run { ..run, x: 1 - run.x - run.length, y: -run.y }) }
+  Pattern { ..self, runs: @runs.map(run => Run { ..run, x: 1 - run.x - run.length, y: -run.y }) }
 }
 
 // Returns the pattern's rows if they suit `smeared`, as those of most squares, diamonds and discs
@@ -128,25 +150,6 @@ fn Pattern.centered_lines(self) -> List<Line>? {
     @runs.all(run => run.length == 1 - 2 * run.x and max(-run.x, run.y.abs()) <= max_reach)
   if @runs.is_empty() or not is_suited { return none }
   @runs.map(run => Line { y: run.y, reach: -run.x })
-}
-
-// Returns the pattern's radius, if it's a square with the origin in its middle.
-fn Pattern.square_radius(self) -> Size? {
-  claim if result is some(radius) { @is_square(radius) }
-
-  radius = @runs.size / 2
-  if @runs.size != 2 * radius + 1 { return none }
-  for i, run in @runs {
-    if run != (Run { x: -radius, y: i - radius, length: @runs.size }) { return none }
-  }
-
-  radius
-}
-
-spec fn Pattern.is_square(self, radius: Size) -> Bool {
-  @runs.size == 2 * radius + 1 and every i, run in @runs {
-    run.x == -radius and run.y == i - radius and run.length == 2 * radius + 1
-  }
 }
 
 // Returns where the origin can be in `area` with none of the pattern sticking out.

@@ -112,12 +112,16 @@ proof fn spread_grows(
   claim after.is_spread_of(rows, reach + step, neutral)
 }
 
-proof fn square_has_its_positions(square: Pattern, radius: Size) {
-  require square.is_square(radius)
-  claim every x: Int, y: Int { square.has(x, y) == (max(x.abs(), y.abs()) <= radius) } by {
-    if y.abs() <= radius {
-      prove square.runs[y + radius].has(x, y) == (x.abs() <= radius)
-    }
+proof fn rows_make_a_square(runs: [Run], radius: Size) {
+  require runs.size == 2 * radius + 1
+  require every i, run in runs {
+    run.x == -radius and run.y == i - radius and run.length == runs.size
+  }
+
+  claim make_a_square(runs, radius)
+
+  prove every x: Int, y: Int {
+    if y.abs() <= radius { runs[y + radius].has(x, y) == (x.abs() <= radius) }
   }
 }
 
@@ -129,10 +133,11 @@ proof fn spread_rows_make_a_square(
   radius: Size,
   neutral: Bool,
 ) {
-  require square.is_square(radius), spread.is_spread_of(rows, radius, neutral)
+  require make_a_square(square.runs, radius), spread.is_spread_of(rows, radius, neutral)
   require rows.bounds() == grid.bounds()
   require every x in 0..grid.width, y in 0..grid.height {
-    (rows.is_set(x, y) != neutral) == square.runs[radius].covers(grid, x, y, not neutral, neutral)
+    (rows.is_set(x, y) != neutral)
+      == grid.finds(x - radius, y, 2 * radius + 1, not neutral, neutral)
   }
 
   claim every x in 0..grid.width, y in 0..grid.height {
@@ -141,7 +146,11 @@ proof fn spread_rows_make_a_square(
   } by {
     prove every row in y - radius..y + radius + 1 {
       (rows.bit_or(x, row, neutral) != neutral)
-        == square.runs[row - y + radius].covers(grid, x, y, not neutral, neutral)
+        == grid.finds(x - radius, row, 2 * radius + 1, not neutral, neutral)
+    }
+
+    prove every column: Int, row: Int {
+      square.has(column - x, row - y) == (max((column - x).abs(), (row - y).abs()) <= radius)
     }
   }
 }
