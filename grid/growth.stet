@@ -14,15 +14,10 @@ pub fn Grid.grown(self, pattern: Pattern, outside: Bool = false) -> Grid {
     result.is_set(x, y)
       == any dx: Int, dy: Int { pattern.has(dx, dy) and @bit_or(x - dx, y - dy, outside) }
   } by {
-    runs_cover_the_positions(pattern.reflected(), self, x, y, true, outside)
     reflection_covers(pattern, pattern.reflected(), self, x, y, outside)
   }
 
-  reflected = pattern.reflected()
-  if reflected.centered_lines() is some(lines) { return @smeared(lines, outside, (a, b) => a | b) }
-  var grown = @combined(reflected, :union, neutral: false)
-  if outside { grown.fill_outside(reflected.room_in(@bounds()), true) }
-  grown
+  @spread(pattern.reflected(), true, outside)
 }
 
 // Returns a grid of the same size, which is set wherever the pattern would cover only set bits of
@@ -33,20 +28,36 @@ pub fn Grid.shrunk(self, pattern: Pattern, outside: Bool = false) -> Grid {
     result.is_set(x, y) == every dx: Int, dy: Int {
       if pattern.has(dx, dy) { @bit_or(x + dx, y + dy, outside) }
     }
-  } by {
-    runs_cover_the_positions(pattern, self, x, y, false, outside)
   }
 
-  if pattern.centered_lines() is some(lines) { return @smeared(lines, outside, (a, b) => a & b) }
-  var shrunk = @combined(pattern, :intersect, neutral: true)
-  if not outside { shrunk.fill_outside(pattern.room_in(@bounds()), false) }
-  shrunk
+  @spread(pattern, false, outside)
 }
 
-// Combines, for each position, the bits that a pattern of centered lines covers from there.
-fn Grid.smeared(self, lines: [Line], outside: Bool, combine: pure fn(u64, u64) -> u64) -> Grid {
-  spec value = combine(0, 1) == 1
+// Growing spreads the set bits, and shrinking spreads the clear ones. This returns a grid that has
+// `value` just where the pattern covers a bit that has it, by the fastest method that suits.
+inline fn Grid.spread(self, pattern: Pattern, value: Bool, outside: Bool) -> Grid {
+  claim result.bounds() == @bounds()
+  claim every x in 0..@width, y in 0..@height {
+    (result.is_set(x, y) == value) == pattern.covers(self, x, y, value, outside)
+  } by {
+    runs_cover_the_positions(pattern, self, x, y, value, outside)
+  }
 
+  if pattern.centered_lines() is some(lines) { return @spread_by_smears(lines, value, outside) }
+  var spread = if pattern.square_radius is some(radius) {
+    proof square_covers_its_rows(pattern, radius, self, value)
+    @spread_by_square(radius, value)
+  } else {
+    @spread_by_runs(pattern.runs, value)
+  }
+
+  // Those two methods spread only the grid's own bits.
+  if outside == value { spread.fill_outside(pattern.room_in(@bounds()), value) }
+  spread
+}
+
+// Spreads by a small pattern of centered lines, in one pass over the grid.
+fn Grid.spread_by_smears(self, lines: [Line], value: Bool, outside: Bool) -> Grid {
   claim result.bounds() == @bounds()
   claim every x in 0..@width, y in 0..@height {
     (result.is_set(x, y) == value) == @lines_find(lines, x, y, value, outside)
@@ -69,7 +80,7 @@ fn Grid.smeared(self, lines: [Line], outside: Bool, combine: pure fn(u64, u64) -
       outside: repeated(outside),
     }
 
-    smears.apply(source, edit draft.words, combine)
+    smears.apply(source, edit draft.words, value)
     prove every x in strip * word_bits..min((strip + 1) * word_bits, @width), y in 0..@height {
       (draft.is_set(x, y) == value) == @lines_find(lines, x, y, value, outside)
     } by {
@@ -89,35 +100,38 @@ fn Grid.smeared(self, lines: [Line], outside: Bool, combine: pure fn(u64, u64) -
   draft.finish()
 }
 
-// Gives the same answer as `gathered`. But a square's rows are all alike, so this gathers just one
-// of them, and then spreads it up and down.
-fn Grid.combined(self, pattern: Pattern, op: Op, neutral: Bool) -> Grid {
-  proved require op == if neutral { Op.intersect } else { Op.union }
+// Returns the operation that copies just the source's bits that have `value`.
+inline fn spreading_op(value: Bool) -> Op {
+  if value { :union } else { :intersect }
+}
+
+// A square's rows are all alike, so this spreads by just one of them, and then up and down. Each
+// pair of copies doubles how far that reaches.
+fn Grid.spread_by_square(self, radius: Size, value: Bool) -> Grid {
   claim result.bounds() == @bounds()
   claim every x in 0..@width, y in 0..@height {
-    (result.is_set(x, y) != neutral)
-      == any run in pattern.runs { run.covers(self, x, y, not neutral, neutral) }
+    (result.is_set(x, y) == value) == @square_finds(radius, x, y, value)
   }
 
-  radius = pattern.square_radius else return @gathered(pattern, op, neutral)
+  op = spreading_op(value)
   row = Run { x: -radius, y: 0, length: 2 * radius + 1 }
-  var combined = @gathered(Pattern { runs: [row] }, op, neutral)
-  spec rows = combined
+  var spread = @spread_by_runs([row], value)
+  spec rows = spread
   var reach = 0
   while reach < radius {
-    invariant 0 <= reach <= radius and combined.is_spread_of(rows, reach, neutral)
+    invariant 0 <= reach <= radius and spread.sums_up_rows(rows, reach, value)
 
     step = min(reach + 1, radius - reach)
-    spec before = combined
-    combined.copy_within(@bounds(), Point { x: 0, y: -step }, op)
-    spec between = combined
-    combined.copy_within(@bounds(), Point { x: 0, y: step }, op)
-    proof spread_grows(rows, before, between, combined, reach, step, neutral)
+    spec before = spread
+    spread.copy_within(@bounds(), Point { x: 0, y: -step }, op)
+    spec between = spread
+    spread.copy_within(@bounds(), Point { x: 0, y: step }, op)
+    proof reach_grows_up_and_down(rows, before, between, spread, reach, step, value)
     reach += step
   }
 
-  proof spread_rows_make_a_square(self, pattern, rows, combined, radius, neutral)
-  combined
+  proof rows_sum_up_to_a_square(self, rows, spread, radius, value)
+  spread
 }
 
 // A band of rows has about this many words, so that it stays in the processor's nearest cache. But
@@ -125,24 +139,21 @@ fn Grid.combined(self, pattern: Pattern, op: Op, neutral: Bool) -> Grid {
 const band_words = 1024
 const least_band_rows = 128
 
-// Combines, for each position, the bits of this grid that the pattern covers from there. `neutral`
-// is the bit that `op` ignores.
-//
-// This takes about one copy for each run and each length of run, and not one for each bit. Every
-// bit of `band` sums up the `reach` bits that start at it, so one copy of the band applies a whole
-// run, and one copy within it can double its reach.
-fn Grid.gathered(self, pattern: Pattern, op: Op, neutral: Bool) -> Grid {
-  proved require op == if neutral { Op.intersect } else { Op.union }
+// Spreads by any pattern, in about one copy for each run and each length of run. Every bit of
+// `band` sums up the `reach` bits that start at it, so one copy of the band applies a whole run,
+// and one copy within it can double its reach.
+fn Grid.spread_by_runs(self, runs: [Run], value: Bool) -> Grid {
+  proved require are_shortest_first(runs)
   claim result.bounds() == @bounds()
   claim every x in 0..@width, y in 0..@height {
-    (result.is_set(x, y) != neutral)
-      == any run in pattern.runs { run.covers(self, x, y, not neutral, neutral) }
+    (result.is_set(x, y) == value) == any run in runs { run.covers(self, x, y, value, not value) }
   }
 
+  op = spreading_op(value)
   var gathered = Grid.new(@width, @height)
-  if neutral { gathered.fill(@bounds()) }
+  if not value { gathered.fill(@bounds()) }
   if @has_no_bits() { return gathered }
-  longest = pattern.runs.last() else return gathered
+  longest = runs.last() else return gathered
 
   // The margin is for runs that start to the left of the grid.
   margin = longest.shortened(@width).length - 1
@@ -158,40 +169,40 @@ fn Grid.gathered(self, pattern: Pattern, op: Op, neutral: Bool) -> Grid {
       and band.height == min(band_rows, @height)
 
     // The bands above this one are finished.
-    invariant gathered.has_gathered(self, pattern.runs, neutral, top, top, 0)
+    invariant gathered.has_gathered(self, runs, value, top, top, 0)
 
     band.draw(self, Point { x: margin, y: -top }, :replace)
-    band.fill_outside(Rect { ..@bounds(), x: margin, y: -top }, neutral)
+    band.fill_outside(Rect { ..@bounds(), x: margin, y: -top }, not value)
     prove every x in 0..band.width, y in 0..band.height {
-      band.is_set(x, y) == @bit_or(x - margin, top + y, neutral)
+      band.is_set(x, y) == @bit_or(x - margin, top + y, not value)
     }
 
     var reach = 1
-    for i, whole_run in pattern.runs {
+    for i, whole_run in runs {
       invariant gathered.bounds() == @bounds()
         and band.width == margin + @width
         and band.height == min(band_rows, @height)
-      invariant reach == if i == 0 { 1 } else { min(pattern.runs[i - 1].length, 2 * @width - 1) }
+      invariant reach == if i == 0 { 1 } else { min(runs[i - 1].length, 2 * @width - 1) }
 
       // Each bit of the band stands for `reach` of the grid's.
-      invariant band.sums_up(self, top, reach, neutral)
-      invariant gathered.has_gathered(self, pattern.runs, neutral, top, top + band.height, i)
+      invariant band.sums_up(self, top, reach, value)
+      invariant gathered.has_gathered(self, runs, value, top, top + band.height, i)
 
       run = whole_run.shortened(@width)
       while reach < run.length {
         invariant band.width == margin + @width and band.height == min(band_rows, @height)
-        invariant 0 < reach <= run.length and band.sums_up(self, top, reach, neutral)
+        invariant 0 < reach <= run.length and band.sums_up(self, top, reach, value)
 
         step = min(reach, run.length - reach)
         spec before = band
         band.copy_within(band.bounds(), Point { x: -step, y: 0 }, op)
-        proof reach_grows(self, before, band, top, reach, step, neutral)
+        proof reach_grows(self, before, band, top, reach, step, value)
         reach += step
       }
 
       spec before = gathered
       gathered.draw(band, Point { x: -margin - run.x, y: top - run.y }, op)
-      proof run_is_gathered(self, band, before, gathered, pattern.runs, i, run, top, neutral)
+      proof run_is_gathered(self, band, before, gathered, runs, i, run, top, value)
     }
   }
 

@@ -6,10 +6,10 @@ part of bitgrid
 pub type Pattern {
   runs: List<Run>,
   // The radius, if this is a square with the origin in its middle.
-  square_radius: Size? = none,
+  square_radius: Size?,
 }
-  // `gathered` can only lengthen its reach, so the runs are shortest first.
-  claim every i in 1..@runs.size { @runs[i - 1].length <= @runs[i].length }
+  // `spread_by_runs` can only lengthen its reach, so the runs are shortest first.
+  claim are_shortest_first(@runs)
   claim if @square_radius is some(radius) { make_a_square(@runs, radius) }
 
 // How far one of a grid's columns or rows is from another.
@@ -23,6 +23,10 @@ spec fn Pattern.has(self, x: Int, y: Int) -> Bool {
 }
 
 spec fn Run.has(self, x: Int, y: Int) -> Bool { y == @y and @x <= x < @x + @length }
+
+spec fn are_shortest_first(runs: [Run]) -> Bool {
+  every j in 0..runs.size, i in 0..j { runs[i].length <= runs[j].length }
+}
 
 // Makes a pattern of a grid's set bits. The origin is one of its positions, and needn't be set.
 pub fn Pattern.new(shape: Grid, origin: Point) -> Pattern {
@@ -118,14 +122,14 @@ fn radius_of_square(runs: [Run]) -> Size? {
     if run != (Run { x: -radius, y: i - radius, length: runs.size }) { return none }
   }
 
-  proof rows_make_a_square(runs, radius)
   radius
 }
 
-// Whether the runs, in any order, have just the positions of a square around the origin.
+// Whether these are the rows of a square around the origin, from the top down or the bottom up.
 spec fn make_a_square(runs: [Run], radius: Size) -> Bool {
-  every x: Int, y: Int {
-    (any run in runs { run.has(x, y) }) == (max(x.abs(), y.abs()) <= radius)
+  runs.size == 2 * radius + 1 and every i, run in runs {
+    y = if runs[0].y < 0 { i - radius } else { radius - i }
+    run.x == -radius and run.y == y and run.length == 2 * radius + 1
   }
 }
 
@@ -137,8 +141,8 @@ fn Pattern.reflected(self) -> Pattern {
   Pattern { ..self, runs: @runs.map(run => Run { ..run, x: 1 - run.x - run.length, y: -run.y }) }
 }
 
-// Returns the pattern's rows if they suit `smeared`, as those of most squares, diamonds and discs
-// do.
+// Returns the pattern's rows if they suit `spread_by_smears`, as those of most squares, diamonds
+// and discs do.
 fn Pattern.centered_lines(self) -> List<Line>? {
   claim if result is some(lines) {
     lines.size == @runs.size and every i, run in @runs {

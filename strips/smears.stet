@@ -3,7 +3,7 @@
 // A word's smear of reach r combines each of its bits with the r bits on either side. A band of the
 // strip is smeared to every reach, and each row of the pattern then picks one of those smears.
 //
-// `combine` is `|` to grow and `&` to shrink. Claims call the bit that it spreads `value`.
+// `value` is the bit that spreads, which is true to grow and false to shrink.
 
 part proofs/smears
 
@@ -56,7 +56,20 @@ pub fn Smears.new(lines: [Line]) -> Smears {
 }
 
 // Appends the result for the middle strip, in whole vectors.
-pub inline fn Smears.apply(
+pub inline fn Smears.apply(edit self, source: Neighborhood, edit output: List<u64>, value: Bool) {
+  claim has_appended(old output, output, source.height, source.middle.mask)
+  claim @starts == old @starts and @above == old @above
+  claim every y in 0..source.height { @is_result(output[old output.size + y], source, y, value) }
+
+  // The loops are compiled once for each closure, so they never have to test `value`.
+  if value {
+    @apply_with(source, edit output, (a, b) => a | b)
+  } else {
+    @apply_with(source, edit output, (a, b) => a & b)
+  }
+}
+
+inline fn Smears.apply_with(
   edit self,
   source: Neighborhood,
   edit output: List<u64>,

@@ -1,4 +1,5 @@
-// Why growing and shrinking find each bit that a pattern covers, and no other.
+// Why growing and shrinking find each bit that a pattern covers, and no other. `value` is the bit
+// that spreads, which is true when a shape grows and false when it shrinks.
 
 part of bitgrid
 
@@ -12,11 +13,17 @@ spec fn Run.covers(self, grid: Grid, x: Int, y: Int, value: Bool, outside: Bool)
   grid.finds(x + @x, y + @y, @length, value, outside)
 }
 
+spec fn Pattern.covers(self, grid: Grid, x: Int, y: Int, value: Bool, outside: Bool) -> Bool {
+  any dx: Int, dy: Int {
+    @has(dx, dy) and grid.bit_or(x + dx, y + dy, outside) == value
+  }
+}
+
 // Whether each bit of this band stands for the grid's `reach` bits that start at it.
-spec fn Grid.sums_up(self, grid: Grid, top: Int, reach: Int, neutral: Bool) -> Bool {
+spec fn Grid.sums_up(self, grid: Grid, top: Int, reach: Int, value: Bool) -> Bool {
   every x in 0..@width, y in 0..@height {
-    (@is_set(x, y) != neutral)
-      == grid.finds(x - (@width - grid.width), top + y, reach, not neutral, neutral)
+    (@is_set(x, y) == value)
+      == grid.finds(x - (@width - grid.width), top + y, reach, value, not value)
   }
 }
 
@@ -26,24 +33,24 @@ spec fn Grid.has_gathered(
   self,
   grid: Grid,
   runs: [Run],
-  neutral: Bool,
+  value: Bool,
   top: Int,
   end: Int,
   done: Int,
 ) -> Bool {
   every x in 0..@width, y in 0..@height {
-    (@is_set(x, y) != neutral) == any i in 0..runs.size {
+    (@is_set(x, y) == value) == any i in 0..runs.size {
       y + runs[i].y < (if i < done { end } else { top })
-        and runs[i].covers(grid, x, y, not neutral, neutral)
+        and runs[i].covers(grid, x, y, value, not value)
     }
   }
 }
 
 // Whether this is `before`, combined with the source's bits that are dx to the right and dy down.
-spec fn Grid.is_merger(self, before: Grid, source: Grid, dx: Int, dy: Int, neutral: Bool) -> Bool {
+spec fn Grid.is_merger(self, before: Grid, source: Grid, dx: Int, dy: Int, value: Bool) -> Bool {
   @bounds() == before.bounds() and every x in 0..@width, y in 0..@height {
-    (@is_set(x, y) != neutral)
-      == (before.is_set(x, y) != neutral or source.bit_or(x + dx, y + dy, neutral) != neutral)
+    (@is_set(x, y) == value)
+      == (before.is_set(x, y) == value or source.bit_or(x + dx, y + dy, not value) == value)
   }
 }
 
@@ -54,11 +61,11 @@ proof fn reach_grows(
   top: Int,
   reach: Int,
   step: Int,
-  neutral: Bool,
+  value: Bool,
 ) {
-  require 0 < step <= reach, before.sums_up(grid, top, reach, neutral)
-  require after.is_merger(before, before, step, 0, neutral)
-  claim after.sums_up(grid, top, reach + step, neutral)
+  require 0 < step <= reach, before.sums_up(grid, top, reach, value)
+  require after.is_merger(before, before, step, 0, value)
+  claim after.sums_up(grid, top, reach + step, value)
 }
 
 proof fn run_is_gathered(
@@ -70,87 +77,81 @@ proof fn run_is_gathered(
   i: Size,
   run: Run,
   top: Int,
-  neutral: Bool,
+  value: Bool,
 ) {
   spec margin = band.width - grid.width
 
   require i < runs.size, run.length <= margin + 1, before.bounds() == grid.bounds(), grid.width > 0
   require run.is_like(runs[i], grid.width)
-  require band.sums_up(grid, top, run.length, neutral)
-  require before.has_gathered(grid, runs, neutral, top, top + band.height, i)
-  require after.is_merger(before, band, margin + run.x, run.y - top, neutral)
+  require band.sums_up(grid, top, run.length, value)
+  require before.has_gathered(grid, runs, value, top, top + band.height, i)
+  require after.is_merger(before, band, margin + run.x, run.y - top, value)
 
-  claim after.has_gathered(grid, runs, neutral, top, top + band.height, i + 1)
+  claim after.has_gathered(grid, runs, value, top, top + band.height, i + 1)
 
   prove every x in 0..grid.width, y in 0..grid.height {
-    (band.bit_or(x + margin + run.x, y + run.y - top, neutral) != neutral)
-      == (top <= y + run.y < top + band.height and run.covers(grid, x, y, not neutral, neutral))
+    (band.bit_or(x + margin + run.x, y + run.y - top, not value) == value)
+      == (top <= y + run.y < top + band.height and run.covers(grid, x, y, value, not value))
   }
 }
 
 // Whether each bit of this grid stands for those of `rows` that are up to `reach` above or below
 // it.
-spec fn Grid.is_spread_of(self, rows: Grid, reach: Int, neutral: Bool) -> Bool {
+spec fn Grid.sums_up_rows(self, rows: Grid, reach: Int, value: Bool) -> Bool {
   @bounds() == rows.bounds() and every x in 0..@width, y in 0..@height {
-    (@is_set(x, y) != neutral)
-      == any row in y - reach..y + reach + 1 { rows.bit_or(x, row, neutral) != neutral }
+    (@is_set(x, y) == value)
+      == any row in y - reach..y + reach + 1 { rows.bit_or(x, row, not value) == value }
   }
 }
 
-proof fn spread_grows(
+proof fn reach_grows_up_and_down(
   rows: Grid,
   before: Grid,
   between: Grid,
   after: Grid,
   reach: Int,
   step: Int,
-  neutral: Bool,
+  value: Bool,
 ) {
-  require 0 < step <= reach + 1, before.is_spread_of(rows, reach, neutral)
-  require between.is_merger(before, before, 0, step, neutral)
-  require after.is_merger(between, between, 0, -step, neutral)
-  claim after.is_spread_of(rows, reach + step, neutral)
+  require 0 < step <= reach + 1, before.sums_up_rows(rows, reach, value)
+  require between.is_merger(before, before, 0, step, value)
+  require after.is_merger(between, between, 0, -step, value)
+  claim after.sums_up_rows(rows, reach + step, value)
 }
 
-proof fn rows_make_a_square(runs: [Run], radius: Size) {
-  require runs.size == 2 * radius + 1
-  require every i, run in runs {
-    run.x == -radius and run.y == i - radius and run.length == runs.size
-  }
-
-  claim make_a_square(runs, radius)
-
-  prove every x: Int, y: Int {
-    if y.abs() <= radius { runs[y + radius].has(x, y) == (x.abs() <= radius) }
+// Whether the grid has a bit that is `value` in the square around (x, y).
+spec fn Grid.square_finds(self, radius: Int, x: Int, y: Int, value: Bool) -> Bool {
+  any row in y - radius..y + radius + 1 {
+    @finds(x - radius, row, 2 * radius + 1, value, not value)
   }
 }
 
-proof fn spread_rows_make_a_square(
-  grid: Grid,
-  square: Pattern,
-  rows: Grid,
-  spread: Grid,
-  radius: Size,
-  neutral: Bool,
-) {
-  require make_a_square(square.runs, radius), spread.is_spread_of(rows, radius, neutral)
-  require rows.bounds() == grid.bounds()
+proof fn rows_sum_up_to_a_square(grid: Grid, rows: Grid, spread: Grid, radius: Size, value: Bool) {
+  require spread.sums_up_rows(rows, radius, value), rows.bounds() == grid.bounds()
   require every x in 0..grid.width, y in 0..grid.height {
-    (rows.is_set(x, y) != neutral)
-      == grid.finds(x - radius, y, 2 * radius + 1, not neutral, neutral)
+    (rows.is_set(x, y) == value) == grid.finds(x - radius, y, 2 * radius + 1, value, not value)
   }
 
   claim every x in 0..grid.width, y in 0..grid.height {
-    (spread.is_set(x, y) != neutral)
-      == any run in square.runs { run.covers(grid, x, y, not neutral, neutral) }
+    (spread.is_set(x, y) == value) == grid.square_finds(radius, x, y, value)
   } by {
     prove every row in y - radius..y + radius + 1 {
-      (rows.bit_or(x, row, neutral) != neutral)
-        == grid.finds(x - radius, row, 2 * radius + 1, not neutral, neutral)
+      (rows.bit_or(x, row, not value) == value)
+        == grid.finds(x - radius, row, 2 * radius + 1, value, not value)
     }
+  }
+}
 
-    prove every column: Int, row: Int {
-      square.has(column - x, row - y) == (max((column - x).abs(), (row - y).abs()) <= radius)
+proof fn square_covers_its_rows(square: Pattern, radius: Size, grid: Grid, value: Bool) {
+  require make_a_square(square.runs, radius)
+  claim every x in 0..grid.width, y in 0..grid.height {
+    grid.square_finds(radius, x, y, value)
+      == any run in square.runs { run.covers(grid, x, y, value, not value) }
+  } by {
+    prove every row in y - radius..y + radius + 1 {
+      i = if square.runs[0].y < 0 { radius + row - y } else { radius - row + y }
+      square.runs[i].covers(grid, x, y, value, not value)
+        == grid.finds(x - radius, row, 2 * radius + 1, value, not value)
     }
   }
 }
@@ -208,10 +209,7 @@ proof fn runs_cover_the_positions(
 ) {
   spec is_covered = any run in pattern.runs { run.covers(grid, x, y, value, outside) }
 
-  claim is_covered == any dx: Int, dy: Int {
-    pattern.has(dx, dy) and grid.bit_or(x + dx, y + dy, outside) == value
-  }
-
+  claim is_covered == pattern.covers(grid, x, y, value, outside)
   claim every run in pattern.runs {
     run.covers(grid, x, y, value, outside)
       == (run.covers(grid, x, y, value, not value)
