@@ -12,13 +12,14 @@ pub fn Grid.cropped(self, area: Rect) -> Grid {
     result.is_set(x, y) == (is_inside and @is_set(area.x + x, area.y + y))
   }
 
-  if @encloses(area) { return @piece(area) }
-  var piece = Grid.new(area.width, area.height)
-  piece.copy_rect(self, area, Point { x: 0, y: 0 })
-  piece
+  if @encloses(area) { return @cropped_inside(area) }
+  var cropped = Grid.new(area.width, area.height)
+  cropped.copy_rect(self, area, Point { x: 0, y: 0 })
+  cropped
 }
 
-simd fn Grid.piece(self, area: Rect) -> Grid {
+// Crops to a rectangle that's all inside the grid, without clearing the result first.
+simd fn Grid.cropped_inside(self, area: Rect) -> Grid {
   require @encloses(area)
   claim never panics
   claim result.width == area.width and result.height == area.height

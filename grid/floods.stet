@@ -55,11 +55,13 @@ inline fn Flood.flip_region(self, edit grid: Grid, start: Point, edit pending: P
 
     // The tally is that of the bits which have been flipped so far.
     invariant tally.is_partway(before, @terrain(grid), start)
+
+    // Each pass flips a bit, or else leaves less pending.
     decreases (
       Int.max_value() - tally.count,
-      pending.turns.size,
+      pending.reversals.size,
       pending.crossings.size,
-      pending.rows_in_first_crossing(),
+      pending.rows_in_oldest_crossing(),
     )
 
     spec (now, waiting, seeds, counted) = (@terrain(grid), pending, sweep.seeds, tally)
@@ -134,12 +136,18 @@ inline fn Flood.flip(self, edit grid: Grid, piece: Piece) {
 
 // Leaves sweeps pending for a piece's open neighbors in other words, except for those that are
 // ahead of it, which it returns.
-inline fn Flood.branch(self, grid: Grid, piece: Piece, dy: Step, edit pending: Pending) -> Piece {
+inline fn Flood.branch(
+  self,
+  grid: Grid,
+  piece: Piece,
+  dy: Direction,
+  edit pending: Pending,
+) -> Piece {
   proved require @fits(grid), piece.is_real()
-  claim every x: Int, y: Int { has_seed(pending, x, y) or not has_seed(old pending, x, y) }
+  claim every x: Int, y: Int { pending.has_seed(x, y) or not (old pending).has_seed(x, y) }
   claim every x: Int, y: Int {
-    if has_seed(pending, x, y) or result.has(x, y) {
-      has_seed(old pending, x, y) or piece.is_near(@neighbors, x, y)
+    if pending.has_seed(x, y) or result.has(x, y) {
+      (old pending).has_seed(x, y) or piece.is_near(@neighbors, x, y)
     } else {
       piece.spans(x, y) or not (piece.is_near(@neighbors, x, y) and @terrain(grid).has(x, y))
     }
@@ -156,20 +164,20 @@ inline fn Flood.branch(self, grid: Grid, piece: Piece, dy: Step, edit pending: P
 
   near = if @neighbors == :sides { bits } else { thickened(bits) }
   behind = @open_part(grid, Piece { strip, y: y - dy, bits: near })
-  if behind.bits != 0 { pending.add_turn(Sweep { seeds: behind, dy: -dy }) }
+  if behind.bits != 0 { pending.add_reversal(Sweep { seeds: behind, dy: -dy }) }
   Piece { strip, y: y + dy, bits: near }
 }
 
 // Crosses into a strip, by a bit in its first or last column. Seeds that aren't open may be added
 // too.
-inline fn Flood.cross(self, grid: Grid, edge: Piece, dy: Step, edit pending: Pending) {
+inline fn Flood.cross(self, grid: Grid, edge: Piece, dy: Direction, edit pending: Pending) {
   proved require @fits(grid), 0 <= edge.y < 1 << 56
   proved require edge.bits == mask_through(0) or edge.bits == mask_from(word_bits - 1)
-  claim every x: Int, y: Int { has_seed(pending, x, y) or not has_seed(old pending, x, y) }
+  claim every x: Int, y: Int { pending.has_seed(x, y) or not (old pending).has_seed(x, y) }
   claim every x: Int, y: Int {
     is_near = edge.has(x, edge.y) and @neighbors.allow(1, y - edge.y)
-    if has_seed(pending, x, y) {
-      has_seed(old pending, x, y) or is_near
+    if pending.has_seed(x, y) {
+      (old pending).has_seed(x, y) or is_near
     } else {
       not (is_near and @terrain(grid).has(x, y))
     }

@@ -3,14 +3,19 @@
 part of bitgrid
 
 // A flood goes up or down a strip for as long as it can. Keeping to one direction lets it widen to
-// whole words, and takes it through memory in order.
-data Sweep { seeds: Piece, dy: Step }
+// whole words, and takes it through memory in order. The seeds are the bits that it tries next.
+data Sweep { seeds: Piece, dy: Direction }
 
-type Step = Int where it == -1 or it == 1
+// Up or down, as the amount that's added to y.
+type Direction = Int where it == -1 or it == 1
 
-// Seeds in a strip's first or last column, from row `top` to row `bottom`. A sweep for each of them
-// would take more memory than a narrow grid does.
-data Crossing { x: Size, top: Offset, bottom: Offset, dy: Step } where top <= bottom
+// One of a grid's rows, or the one just above or below them.
+type Row = Int where -1 <= it <= 1 << 56
+
+// Where a sweep passed an opening into the next strip. Its seeds are in that strip's first or last
+// column, from row `top` to row `bottom`. A sweep for each of them would take more memory than a
+// narrow grid does.
+data Crossing { x: Size, top: Row, bottom: Row, dy: Direction } where top <= bottom
 
 spec fn Crossing.has(self, x: Int, y: Int) -> Bool { x == @x and @top <= y <= @bottom }
 
@@ -26,30 +31,30 @@ inline fn Crossing.absorb(edit self, other: Crossing) -> Bool {
   true
 }
 
-// A flood takes its turns in the current strip first, and then its oldest crossing into another.
-// That finishes one strip before it starts the next, so open space leaves only a few pending.
-type Pending { turns: List<Sweep> = [], crossings: Deque<Crossing> = Deque() }
+// The openings that a flood has passed, and has yet to go into. A reversal is a sweep that goes
+// back along the current strip, from open bits that another sweep found behind it as it widened.
+type Pending { reversals: List<Sweep> = [], crossings: Deque<Crossing> = Deque() }
 
-spec fn Pending.is_empty(self) -> Bool { @turns.size == 0 and @crossings.size == 0 }
+spec fn Pending.is_empty(self) -> Bool { @reversals.size == 0 and @crossings.size == 0 }
 
-spec fn has_seed(pending: Pending, x: Int, y: Int) -> Bool {
+spec fn Pending.has_seed(self, x: Int, y: Int) -> Bool {
   opaque
-  (any turn in pending.turns { turn.seeds.has(x, y) })
-    or any crossing in pending.crossings.items() { crossing.has(x, y) }
+  (any reversal in @reversals { reversal.seeds.has(x, y) })
+    or any crossing in @crossings.items() { crossing.has(x, y) }
 }
 
-inline fn Pending.add_turn(edit self, turn: Sweep) {
+inline fn Pending.add_reversal(edit self, reversal: Sweep) {
   claim every x: Int, y: Int {
-    has_seed(self, x, y) == (has_seed(old self, x, y) or turn.seeds.has(x, y))
+    @has_seed(x, y) == ((old self).has_seed(x, y) or reversal.seeds.has(x, y))
   }
 
-  @turns.push(turn)
+  @reversals.push(reversal)
 }
 
 // A strip is left by its two edges in turn, so a crossing may carry on either of the last two.
 inline fn Pending.add_crossing(edit self, crossing: Crossing) {
   claim every x: Int, y: Int {
-    has_seed(self, x, y) == (has_seed(old self, x, y) or crossing.has(x, y))
+    @has_seed(x, y) == ((old self).has_seed(x, y) or crossing.has(x, y))
   }
 
   size = @crossings.size
@@ -58,20 +63,35 @@ inline fn Pending.add_crossing(edit self, crossing: Crossing) {
   @crossings.push_back(crossing)
 }
 
-// Takes a turn, or else one seed of a crossing.
+inline fn Pending.take_latest_reversal(edit self) -> Sweep? { @reversals.pop() }
+
+inline fn Pending.oldest_crossing(self) -> Crossing? { @crossings.first() }
+
+// Drops the oldest crossing's seeds in row y and above it, and the crossing too if that's them all.
+inline fn Pending.drop_seeds_through(edit self, y: Row) {
+  if y < @crossings[0].bottom { @crossings[0].top = y + 1 } else { @crossings.pop_front() }
+}
+
+fn Pending.rows_in_oldest_crossing(self) -> Int {
+  oldest = @oldest_crossing() else return 0
+  oldest.bottom - oldest.top + 1
+}
+
+// Takes a reversal, or else one seed of a crossing. That finishes one strip before it starts the
+// next, so open space leaves only a few pending.
 inline fn Flood.next_sweep(self, grid: Grid, edit pending: Pending) -> Sweep? {
   proved require @fits(grid)
   claim (result is none) == (old pending).is_empty() and (result is not none or pending.is_empty())
   claim every x: Int, y: Int {
-    if has_seed(pending, x, y) or (result is some(sweep) and sweep.seeds.has(x, y)) {
-      has_seed(old pending, x, y)
+    if pending.has_seed(x, y) or (result is some(sweep) and sweep.seeds.has(x, y)) {
+      (old pending).has_seed(x, y)
     } else {
-      not (has_seed(old pending, x, y) and @terrain(grid).has(x, y))
+      not ((old pending).has_seed(x, y) and @terrain(grid).has(x, y))
     }
   }
 
-  if pending.turns.pop() is some(turn) { return turn }
-  Crossing { x, top, bottom, dy } = try pending.crossings.first()
+  if pending.take_latest_reversal() is some(reversal) { return reversal }
+  Crossing { x, top, bottom, dy } = try pending.oldest_crossing()
 
   // The sweep from a crossing's first seed has usually flipped the rest.
   var y = top
@@ -81,11 +101,6 @@ inline fn Flood.next_sweep(self, grid: Grid, edit pending: Pending) -> Sweep? {
     y += 1
   }
 
-  if y < bottom { pending.crossings[0].top = y + 1 } else { pending.crossings.pop_front() }
+  pending.drop_seeds_through(y)
   Sweep { seeds: Piece.at(x, y), dy }
-}
-
-fn Pending.rows_in_first_crossing(self) -> Int {
-  first = @crossings.first() else return 0
-  first.bottom - first.top + 1
 }

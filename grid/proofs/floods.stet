@@ -49,7 +49,7 @@ spec fn is_flooding(
       if now.is_set(x, y) != before.is_set(x, y) { before.joins(start, x, y) }
     })
     and (every x: Int, y: Int {
-      if (seeds.has(x, y) or has_seed(pending, x, y)) and before.has(x, y) {
+      if (seeds.has(x, y) or pending.has_seed(x, y)) and before.has(x, y) {
         before.joins(start, x, y)
       }
     })
@@ -59,7 +59,7 @@ spec fn is_flooding(
           and not now.has(a.x, a.y)
           and now.has(b.x, b.y)
           and now.neighbors.allow(b.x - a.x, b.y - a.y) {
-        seeds.has(b.x, b.y) or has_seed(pending, b.x, b.y)
+        seeds.has(b.x, b.y) or pending.has_seed(b.x, b.y)
       }
     }
 }
@@ -157,10 +157,10 @@ proof fn flip_keeps_flooding(
     if seeds.has(x, y) and now.has(x, y) { piece.has(x, y) }
   }
 
-  require every x: Int, y: Int { has_seed(next_pending, x, y) or not has_seed(pending, x, y) }
+  require every x: Int, y: Int { next_pending.has_seed(x, y) or not pending.has_seed(x, y) }
   require every x: Int, y: Int {
-    if has_seed(next_pending, x, y) or next_seeds.has(x, y) {
-      has_seed(pending, x, y) or piece.is_near(now.neighbors, x, y)
+    if next_pending.has_seed(x, y) or next_seeds.has(x, y) {
+      pending.has_seed(x, y) or piece.is_near(now.neighbors, x, y)
     } else {
       not (piece.is_near(now.neighbors, x, y) and next.has(x, y))
     }
