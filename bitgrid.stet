@@ -198,6 +198,18 @@ inline fn Grid.encloses(self, area: Rect) -> Bool {
   0 <= area.x <= @width - area.width and 0 <= area.y <= @height - area.height
 }
 
+// Returns the part of a rectangle that's in the grid.
+inline fn Grid.window(self, area: Rect) -> Window? {
+  claim if result is some(window) { @encloses(window.rect()) }
+  claim every x: Int, y: Int {
+    (result is some(window) and window.contains(x, y)) == (area.has(x, y) and @contains(x, y))
+  }
+
+  columns = try clip(area.x, area.width, @width)
+  rows = try clip(area.y, area.height, @height)
+  Window { columns, rows }
+}
+
 // Returns the index of the word that holds a bit.
 inline fn Grid.index(self, x: Size, y: Size) -> Size {
   require @contains(x, y)

@@ -15,8 +15,7 @@ pub simd fn Grid.count_in(self, area: Rect) -> Int {
   claim never panics
   claim result == @plain_count(area)
 
-  columns = clip(area.x, area.width, @width) else return 0
-  rows = clip(area.y, area.height, @height) else return 0
+  Window { columns, rows } = @window(area) else return 0
   span = Span.of(columns)
   proof words_count_the_rows(self, area, columns, rows, span, @height)
   match span.last - span.first {

@@ -20,8 +20,7 @@ fn Grid.fill_outside(edit self, area: Rect, value: Bool) {
     @is_set(x, y) == if area.has(x, y) { (old self).is_set(x, y) } else { value }
   }
 
-  columns = clip(area.x, area.width, @width) else return @fill(@bounds(), value)
-  rows = clip(area.y, area.height, @height) else return @fill(@bounds(), value)
+  Window { columns, rows } = @window(area) else return @fill(@bounds(), value)
   @fill(Rect { ..@bounds(), height: rows.start }, value)
   @fill(Rect { ..@bounds(), y: rows.end }, value)
   @fill(Rect { x: 0, y: rows.start, width: columns.start, height: rows.size() }, value)
@@ -50,8 +49,7 @@ inline fn Grid.update(edit self, area: Rect, change: pure fn(u64) -> u64) {
       }
   }
 
-  columns = clip(area.x, area.width, @width) else return
-  rows = clip(area.y, area.height, @height) else return
+  Window { columns, rows } = @window(area) else return
   update_rectangle(edit @words, @height, columns, rows, change)
   proof padding_stays_clear(old @words, @words, @width, @height)
 }

@@ -242,15 +242,3 @@ pub fn Grid.with_holes_filled(self, neighbors: Neighbors = :sides) -> Grid {
 spec fn Grid.is_on_edge(self, x: Int, y: Int) -> Bool {
   x == 0 or y == 0 or x == @width - 1 or y == @height - 1
 }
-
-// Returns the part of a rectangle that's in the grid.
-fn Grid.window(self, area: Rect) -> Window? {
-  claim if result is some(window) { @encloses(window.rect()) }
-  claim every x: Int, y: Int {
-    (result is some(window) and window.contains(x, y)) == (area.has(x, y) and @contains(x, y))
-  }
-
-  columns = try clip(area.x, area.width, @width)
-  rows = try clip(area.y, area.height, @height)
-  Window { columns, rows }
-}
