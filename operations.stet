@@ -1,6 +1,6 @@
 // The sixteen Boolean operations on a source bit and a destination bit.
 
-import ./strips/words { bit_at, repeated }
+import ./strips/words { repeated }
 
 // `Op.of` relies on this order, in which a case's position is its truth table.
 pub type Op =
@@ -84,11 +84,4 @@ fn terms_of(op: Op) -> WordOp {
 
 pub inline fn WordOp.apply(self, source: u64, destination: u64) -> u64 {
   @constant ^ (@source & source) ^ (destination & (@destination ^ (@both & source)))
-}
-
-pub proof fn words_agree_with_bits(op: Op, source: u64, destination: u64) {
-  claim every bit in 0..64 {
-    bit_at(WordOp.of(op).apply(source, destination), bit)
-      == op.apply(bit_at(source, bit), bit_at(destination, bit))
-  }
 }

@@ -137,12 +137,12 @@ pub simd fn Grid.flood(
     @is_set(x, y) == (old self).is_set(x, y) or (within.has(x, y) and @is_set(x, y) == value)
   }
 
-  proof region_is_in_its_terrain(terrain, from)
+  proof regions_are_in_their_terrain(terrain)
   window = @window(within) else return 0
   if not window.contains(from.x, from.y) or @is_set(from.x, from.y) == value { return 0 }
   flood = Flood.new(window, not value, neighbors)
   proof {
-    region_is_in_its_terrain(flood.terrain(self), from)
+    regions_are_in_their_terrain(flood.terrain(self))
     part_has_the_region(flood.terrain(self), terrain, from)
   }
 
@@ -201,7 +201,7 @@ pub fn Grid.without_specks(self, min_count: Int, neighbors: Neighbors = :sides) 
     region = survey.next_region() else break
     proof {
       region_has_one_count(terrain, region.first)
-      region_is_in_its_terrain(terrain, region.first)
+      regions_are_in_their_terrain(terrain)
       region_is_intact(cleaned.terrain(true, neighbors, everywhere), terrain, region.first)
     }
 

@@ -14,12 +14,14 @@ proof fn region_has_its_start(terrain: Terrain, start: Point) {
   chain_joins(terrain, Chain { points: [start] }, start, start.x, start.y)
 }
 
-proof fn region_is_in_its_terrain(terrain: Terrain, start: Point) {
-  claim every x: Int, y: Int {
-    if terrain.joins(start, x, y) { terrain.has(x, y) and terrain.has(start.x, start.y) }
+proof fn regions_are_in_their_terrain(terrain: Terrain) {
+  claim every start: Point, x: Int, y: Int {
+    if terrain.joins(start, x, y) { terrain.has(start.x, start.y) and terrain.has(x, y) }
   }
 
-  claim terrain.has(start.x, start.y) or terrain.count_at(start) == 0
+  claim every start: Point {
+    terrain.has(start.x, start.y) or terrain.count_at(start) == 0
+  }
 }
 
 proof fn region_has_a_neighbor(terrain: Terrain, start: Point, x: Int, y: Int, next: Point) {

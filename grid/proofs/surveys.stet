@@ -23,12 +23,6 @@ proof fn survey_starts(rest: Terrain, whole: Terrain) {
   claim rest.is_rest_of(whole)
 }
 
-proof fn regions_are_in_their_terrain(terrain: Terrain) {
-  claim every a: Point, x: Int, y: Int {
-    if terrain.joins(a, x, y) { terrain.has(a.x, a.y) and terrain.has(x, y) }
-  }
-}
-
 proof fn region_is_taken(
   rest: Terrain,
   next: Terrain,
@@ -51,7 +45,7 @@ proof fn region_is_taken(
   claim next.is_rest_of(whole) and region.describes(whole, start)
 
   part_has_the_region(rest, whole, start)
-  region_is_in_its_terrain(rest, start)
+  regions_are_in_their_terrain(rest)
   prove every a: Point, x: Int, y: Int {
     if whole.joins(a, x, y) { whole.joins(start, a.x, a.y) == whole.joins(start, x, y) }
   } by {
@@ -102,7 +96,7 @@ proof fn window_has_the_region(whole: Terrain, window: Window, start: Point, reg
       and (part.has(x, y) or not part.joins(start, x, y))
   }
 
-  region_is_in_its_terrain(part, start)
-  region_is_in_its_terrain(whole, start)
+  regions_are_in_their_terrain(part)
+  regions_are_in_their_terrain(whole)
   part_has_the_region(part, whole, start)
 }
