@@ -40,6 +40,7 @@ part grid/transposition
 import masks { bitmask_x64 }
 import ./courses { Course, Steps, fits_in_int, never_turns_back }
 import ./geometry { Interval, Window, clip, clip_transfer }
+import ./limits { max_bits, max_side, max_strips }
 import ./operations
 import ./strips/blocks { Block, transpose_block }
 import ./strips/layout {

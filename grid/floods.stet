@@ -171,7 +171,7 @@ inline fn Flood.branch(
 // Crosses into a strip, by a bit in its first or last column. Seeds that aren't open may be added
 // too.
 inline fn Flood.cross(self, grid: Grid, edge: Piece, dy: Direction, edit pending: Pending) {
-  proved require @fits(grid), 0 <= edge.y < 1 << 56
+  proved require @fits(grid), 0 <= edge.y < max_side
   proved require edge.bits == mask_through(0) or edge.bits == mask_from(word_bits - 1)
   claim every x: Int, y: Int { pending.has_seed(x, y) or not (old pending).has_seed(x, y) }
   claim every x: Int, y: Int {

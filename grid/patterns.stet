@@ -13,7 +13,7 @@ pub type Pattern {
   claim if @square_radius is some(radius) { make_a_square(@runs, radius) }
 
 // How far one of a grid's columns or rows is from another.
-type Offset = Int where -(1 << 56) <= it <= 1 << 56
+type Offset = Int where -max_side <= it <= max_side
 
 // Positions that are side by side in a row. (x, y) is the leftmost, counted from the origin.
 data Run { x: Offset, y: Offset, length: Size } where length > 0

@@ -28,7 +28,9 @@ spec fn Piece.is_near(self, neighbors: Neighbors, x: Int, y: Int) -> Bool {
 }
 
 // Whether the piece has a bit, and is where a grid could be.
-spec fn Piece.is_real(self) -> Bool { @bits != 0 and 0 <= @strip < 1 << 50 and 0 <= @y < 1 << 56 }
+spec fn Piece.is_real(self) -> Bool {
+  @bits != 0 and 0 <= @strip < max_strips and 0 <= @y < max_side
+}
 
 inline fn Piece.first(self) -> Point {
   proved require @is_real()

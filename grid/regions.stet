@@ -22,7 +22,7 @@ pub data Region { first: Point, count: Int, box: Rect }
 pub data PickedRegion { region: Region, mask: Grid }
 
 // The calls on regions look within this rectangle unless they're given another. It covers any grid.
-const everywhere = Rect { x: 0, y: 0, width: 1 << 56, height: 1 << 56 }
+const everywhere = Rect { x: 0, y: 0, width: max_side, height: max_side }
 
 // Lists the regions of the bits that have `value`, in reading order of their first points.
 pub fn Grid.regions(

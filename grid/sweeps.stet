@@ -10,7 +10,7 @@ data Sweep { seeds: Piece, dy: Direction }
 type Direction = Int where it == -1 or it == 1
 
 // One of a grid's rows, or the one just above or below them.
-type Row = Int where -1 <= it <= 1 << 56
+type Row = Int where -1 <= it <= max_side
 
 // Where a sweep passed an opening into the next strip. Its seeds are in that strip's first or last
 // column, from row `top` to row `bottom`. A sweep for each of them would take more memory than a

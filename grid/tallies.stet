@@ -4,7 +4,7 @@ part of bitgrid
 
 // The box's top row is that of the first point. Its other edges are inside it too.
 type Tally { first: Point, count: Size, left: Int, right: Int, bottom: Int }
-  claim 0 <= @left <= @right < 1 << 56 and 0 <= @first.y <= @bottom < 1 << 56
+  claim 0 <= @left <= @right < max_side and 0 <= @first.y <= @bottom < max_side
 
 // Whether a position is in the box, and not before the first point.
 spec fn Tally.covers(self, x: Int, y: Int) -> Bool {
@@ -43,7 +43,7 @@ inline fn Tally.new(start: Point) -> Tally {
 }
 
 inline fn Tally.add(edit self, piece: Piece) {
-  proved require piece.is_real(), @count <= 1 << 54
+  proved require piece.is_real(), @count <= max_bits
   claim never panics
   claim @adds(old self, piece)
 

@@ -1,5 +1,6 @@
 // Where a grid's bits are in its words, for claims about code that only has the words.
 
+import ../limits { max_words }
 import ./vectors { lanes }
 import ./words { bit_at, word_bits, words_for }
 
@@ -33,7 +34,7 @@ pub spec fn is_padded(words: [u64], width: Size, height: Size) -> Bool {
 
 // A change that leaves alone every bit past a grid's last column keeps it padded.
 pub proof fn padding_stays_clear(before: [u64], after: [u64], width: Size, height: Size) {
-  require is_padded(before, width, height), height > 0, after.size == before.size <= 1 << 48
+  require is_padded(before, width, height), height > 0, after.size == before.size <= max_words
   require every x: Size, y: Size {
     if x >= width and y < height {
       stored_bit(after, height, x, y) == stored_bit(before, height, x, y)

@@ -4,9 +4,15 @@ import bitgrid { Grid, Point, Rect }
 import random { Rng }
 
 // The positions at which careless arithmetic overflows.
-pub const far_away = [Int.min_value(), Int.min_value() + 1, -(1 << 56), 1 << 56, Int.max_value()]
+pub const far_away = [
+  Int.min_value(),
+  Int.min_value() + 1,
+  -longest_side,
+  longest_side,
+  Int.max_value(),
+]
 
-pub const longest_side = 1 << 56
+pub const longest_side = Size.largest()
 
 // Reads a picture that has a slash between its rows.
 pub fn picture(rows: Str) -> Grid { Grid.parse(rows.replace("/", "\n")) }

@@ -6,7 +6,7 @@ part of bitgrid
 spec fn Terrain.count(self) -> Int {
   opaque
 
-  claim 0 <= result <= @grid.width * @grid.height <= 1 << 54 by {
+  claim 0 <= result <= @grid.width * @grid.height <= max_bits by {
     count_is_within_area(@bounds(), (x, y) => @has(x, y))
   }
 

@@ -97,4 +97,4 @@ proof fn row_counts_a_piece(piece: Piece, end: Int) {
 }
 
 // Whether a rectangle is near enough that each of its positions fits in an Int.
-spec fn is_in_reach(area: Rect) -> Bool { 0 <= area.x <= 1 << 56 and 0 <= area.y <= 1 << 56 }
+spec fn is_in_reach(area: Rect) -> Bool { 0 <= area.x <= max_side and 0 <= area.y <= max_side }
