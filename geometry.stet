@@ -51,7 +51,7 @@ pub spec fn Window.is_in(self, other: Window) -> Bool {
   other.contains(@columns.start, @rows.start) and other.contains(@columns.end - 1, @rows.end - 1)
 }
 
-// Returns its width plus its height.
+// Returns its width plus its height, which grows each time that it widens.
 pub fn Window.girth(self) -> Int { @columns.size() + @rows.size() }
 
 // Returns the window that has just this point.
@@ -68,6 +68,14 @@ pub fn Window.widened(self, box: Rect, limit: Window) -> Window {
   }
 }
 
+// An edge moves by the box's length plus this, so that a region of a sprite's size fits in the
+// first window. README.md's figures for a pick depend on this and the next.
+const extra_step = 12
+
+// A box that fills its interval may well go on to the limit. If that's at most this many steps
+// long, going straight there saves the last two tries, which cost the most.
+const shortcut_steps = 5
+
 // The step grows with the box, so a search that starts again after each one costs only a few times
 // as much as its last try. One that grew with the interval would count the earlier steps again.
 fn Interval.widened(self, start: Int, length: Size, limit: Interval) -> Interval {
@@ -76,10 +84,9 @@ fn Interval.widened(self, start: Int, length: Size, limit: Interval) -> Interval
   claim (result.start == @start) == (start > @start or @start == limit.start)
   claim (result.end == @end) == (start + length < @end or @end == limit.end)
 
-  step = length + 12
-
-  // A box that fills the interval may well go on to the limit, so this skips the last two tries.
-  if start <= @start and start >= @end - length and limit.size() <= 5 * step { return limit }
+  step = length + extra_step
+  is_filled = start <= @start and start >= @end - length
+  if is_filled and limit.size() <= shortcut_steps * step { return limit }
   Interval {
     start: if start > @start { @start } else { max(@start - step, limit.start) },
     end: if start < @end - length { @end } else { min(@end + step, limit.end) },

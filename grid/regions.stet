@@ -106,7 +106,7 @@ pub fn Grid.region_at(
     var survey = try Survey.of(self, @is_set(at.x, at.y), neighbors, window.rect())
     region = survey.take_region(at)
     wider = window.widened(region.box, limit)
-    if wider.girth() <= window.girth() {
+    if wider == window {
       proof window_has_the_region(terrain, window, at, region)
       return PickedRegion { region, mask: survey.taken(self, region.box) }
     }
