@@ -1,13 +1,8 @@
 // Times each operation on square grids of three sizes, and on a long, thin one either way up. Give
 // a word to time only the cases that have it in their names.
 import bitgrid { Grid, Pattern, Point, Rect }
-import random
 import extra/timing
-
-fn noise(width: Size, height: Size, seed: Int) -> Grid {
-  var rng = random.new(seed)
-  Grid.from_bytes(width, height, rng.bytes(height * width.ceil_div(8)))
-}
+import /test/support/shapes { noise }
 
 fn time_cases(width: Size, height: Size, filter: Str) -> timing.Report {
   source = noise(width, height, 1)

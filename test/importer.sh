@@ -3,18 +3,15 @@
 # `pub` function, even in strips/, would make every such program do that.
 set -eu
 
-package=$PWD
-program=$(mktemp -d)
-trap 'rm -rf "$program"' EXIT
+. test/support/new_importer.sh
 
-cd "$program"
-stet new user tool empty
-cd user
-stet add "$package" local/bitgrid
-rm -f src/main.tests
+copy_source() { sed 's|^import bitgrid|import local/bitgrid|' "$package/test/$1" > "src/$2"; }
+
+mkdir src/support
+for module in checks shapes; do copy_source "support/$module.stet" "support/$module.stet"; done
 
 for source in large large_regions; do
-  sed 's|^import bitgrid|import local/bitgrid|' "$package/test/$source.stet" > src/main.stet
+  copy_source "$source.stet" main.stet
   stet prove -v > ../report 2>&1 || { cat ../report; exit 1; }
   if grep '^deps/.*: proved' ../report; then
     echo "The program had to prove those claims of the package."

@@ -1,13 +1,11 @@
 // Runs every operation on a grid of a billion bits, and checks spots of each result bit by bit.
 import bitgrid { Grid, Pattern, Point, Rect, Slide }
 import random
+import ./support/checks { check }
+import ./support/shapes
 
 const width = 40_003
 const height = 25_001
-
-fn check(is_right: Bool, what: Str) {
-  if not is_right { panic("{what} is wrong on a large grid") }
-}
 
 // Compares many positions, inside the grid and on each edge, with what they should be.
 fn check_spots(grid: Grid, what: Str, expected: fn(Int, Int) -> Bool) {
@@ -93,8 +91,7 @@ fn check_slide() {
 }
 
 fn main() {
-  var rng = random.new(1)
-  noise = Grid.from_bytes(width, height, rng.bytes(height * width.ceil_div(8)))
+  noise = shapes.noise(width, height, seed: 1)
   check(Grid.from_bytes(width, height, noise.to_bytes()) == noise, "to_bytes")
   check_copies(noise)
   check_mirrors(noise)

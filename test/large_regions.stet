@@ -2,13 +2,11 @@
 // the area wouldn't finish.
 import bitgrid { Grid, Neighbors, Point, Rect, Region }
 import random
+import ./support/checks { check }
+import ./support/shapes
 
 const side = 4000
 const corner = Point { x: 0, y: 0 }
-
-fn check(is_right: Bool, what: Str) {
-  if not is_right { panic("{what} is wrong on a large grid") }
-}
 
 // Checks that every call takes the set bits for one region, which starts in the corner.
 fn check_one_region(grid: Grid, neighbors: Neighbors, shape: Str) {
@@ -29,8 +27,7 @@ fn check_one_region(grid: Grid, neighbors: Neighbors, shape: Str) {
 }
 
 fn check_snake() {
-  snake =
-    Grid.filled_by(side, side, (x, y) => x % 2 == 0 or y == if x % 4 == 1 { side - 1 } else { 0 })
+  snake = shapes.snake(side)
   check(snake.count() == 8_002_000 and snake.bounding_box() == snake.bounds(), "the snake")
   check_one_region(snake, :sides, "a snake")
   check_one_region(snake.transposed(), :sides, "a snake on its side")
@@ -71,7 +68,7 @@ fn check_maze() {
 }
 
 fn check_rings() {
-  rings = Grid.filled_by(side, side, (x, y) => min(min(x, y), side - 1 - max(x, y)) % 2 == 0)
+  rings = shapes.rings(side)
   counts = List.filled_by(side / 4, ring => 4 * (side - 4 * ring - 1))
   check(rings.regions().map(ring => ring.count) == counts, "listing rings")
   check(rings.reached_by(rings, corner) == rings, "reaching rings")
@@ -80,7 +77,7 @@ fn check_rings() {
 }
 
 fn check_checkerboard() {
-  board = Grid.filled_by(side, side, (x, y) => (x + y) % 2 == 0)
+  board = shapes.checkerboard(side)
   check_one_region(board, :sides_and_corners, "a checkerboard")
   band = Rect { ..board.bounds(), height: 500 }
   check(board.regions(within: band).size == board.count_in(band), "listing squares")

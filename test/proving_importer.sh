@@ -3,15 +3,8 @@
 # that are saved in proofs/. A proof that only just passes here may fail there.
 set -eu
 
-package=$PWD
-program=$(mktemp -d)
-trap 'rm -rf "$program"' EXIT
+. test/support/new_importer.sh
 
-cd "$program"
-stet new user tool empty
-cd user
-stet add "$package" local/bitgrid
-rm -f src/main.tests
 cat > src/main.stet <<'END'
 import local/bitgrid { Grid, Op, Pattern, Point, Rect }
 

@@ -2,15 +2,8 @@
 # Like test/proving_importer.sh, for the calls on regions. One program for both would take minutes.
 set -eu
 
-package=$PWD
-program=$(mktemp -d)
-trap 'rm -rf "$program"' EXIT
+. test/support/new_importer.sh
 
-cd "$program"
-stet new user tool empty
-cd user
-stet add "$package" local/bitgrid
-rm -f src/main.tests
 cat > src/main.stet <<'END'
 import local/bitgrid { Grid, Point, Rect }
 

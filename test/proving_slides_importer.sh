@@ -2,15 +2,8 @@
 # Like test/proving_importer.sh, for slides. That script already takes about a minute.
 set -eu
 
-package=$PWD
-program=$(mktemp -d)
-trap 'rm -rf "$program"' EXIT
+. test/support/new_importer.sh
 
-cd "$program"
-stet new user tool empty
-cd user
-stet add "$package" local/bitgrid
-rm -f src/main.tests
 cat > src/main.stet <<'END'
 import local/bitgrid { Grid, Point }
 

@@ -3,6 +3,7 @@
 import bitgrid { Grid, Neighbors, Point, Rect }
 import random
 import extra/timing
+import /test/support/shapes { checkerboard, noise, rings, snake }
 
 // The set bits are the free space around scattered boxes, of which a side of 4,000 has 3,000.
 fn map(side: Size) -> Grid {
@@ -16,22 +17,12 @@ fn map(side: Size) -> Grid {
   grid
 }
 
-fn noise(side: Size) -> Grid {
-  var rng = random.new(1)
-  var grid = Grid.from_bytes(side, side, rng.bytes(side * side.ceil_div(8)))
+// The corner is filled in, so that the calls that start there start on a set bit.
+fn noise_with_corner(side: Size) -> Grid {
+  var grid = noise(side, side, seed: 1)
   grid.fill(Rect { x: 0, y: 0, width: 8, height: 8 })
   grid
 }
-
-fn snake(side: Size) -> Grid {
-  Grid.filled_by(side, side, (x, y) => x % 2 == 0 or y == if x % 4 == 1 { side - 1 } else { 0 })
-}
-
-fn rings(side: Size) -> Grid {
-  Grid.filled_by(side, side, (x, y) => min(min(x, y), side - 1 - max(x, y)) % 2 == 0)
-}
-
-fn checkerboard(side: Size) -> Grid { Grid.filled_by(side, side, (x, y) => (x + y) % 2 == 0) }
 
 // Clears a region of set bits as a caller would without `flood`, a bit at a time.
 fn flood_by_hand(edit grid: Grid, from: Point) -> Int {
@@ -84,7 +75,7 @@ fn main() {
   time_calls("A snake", snake(side), :sides)
   time_calls("Nested rings", rings(side), :sides)
   for neighbors in Neighbors.all {
-    time_calls("Noise", noise(side), neighbors)
+    time_calls("Noise", noise_with_corner(side), neighbors)
     time_calls("A checkerboard", checkerboard(side), neighbors)
   }
 }
