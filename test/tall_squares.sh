@@ -5,5 +5,5 @@ set -eu
 folder=$(mktemp -d)
 trap 'rm -rf "$folder"' EXIT
 
-stet build bench/squares/main.stet -o "$folder/squares"
+stet build test/optimized/tall_squares.stet -o "$folder/squares"
 "$folder/squares"
