@@ -56,8 +56,9 @@ inline fn Grid.spread(self, pattern: Pattern, value: Bool, outside: Bool) -> Gri
   spread
 }
 
-// Spreads by a small pattern of centered lines, in one pass over the grid.
-fn Grid.spread_by_smears(self, lines: [Line], value: Bool, outside: Bool) -> Grid {
+// Spreads by a small pattern of centered lines, in one pass over the grid. Inlining makes `value` a
+// constant, which a small grid gains from.
+inline fn Grid.spread_by_smears(self, lines: [Line], value: Bool, outside: Bool) -> Grid {
   claim result.bounds() == @bounds()
   claim every x in 0..@width, y in 0..@height {
     (result.is_set(x, y) == value) == @lines_find(lines, x, y, value, outside)

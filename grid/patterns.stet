@@ -107,9 +107,9 @@ fn Pattern.of_runs(take runs: List<Run>) -> Pattern {
     result.has(x, y) == any run in old runs { run.has(x, y) }
   }
 
-  square_radius = radius_of_square(runs)
+  if radius_of_square(runs) is some(radius) { return Pattern { runs, square_radius: radius } }
   runs.sort_by(run => run.length)
-  Pattern { runs, square_radius }
+  Pattern { runs, square_radius: none }
 }
 
 // Returns a square's radius, if these are its rows from the top down, around the origin.
