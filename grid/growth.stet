@@ -13,8 +13,6 @@ pub fn Grid.grown(self, pattern: Pattern, outside: Bool = false) -> Grid {
   claim every x in 0..@width, y in 0..@height {
     result.is_set(x, y)
       == any dx: Int, dy: Int { pattern.has(dx, dy) and @bit_or(x - dx, y - dy, outside) }
-  } by {
-    reflection_covers(pattern, pattern.reflected(), self, x, y, outside)
   }
 
   @spread(pattern.reflected(), true, outside)

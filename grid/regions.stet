@@ -201,7 +201,6 @@ pub fn Grid.without_specks(self, min_count: Int, neighbors: Neighbors = :sides) 
     region = survey.next_region() else break
     proof {
       region_has_one_count(terrain, region.first)
-      regions_are_in_their_terrain(terrain)
       region_is_intact(cleaned.terrain(true, neighbors, everywhere), terrain, region.first)
     }
 

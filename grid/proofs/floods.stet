@@ -222,7 +222,6 @@ proof fn flood_ends(
 
   claim tally.describes(before, start)
 
-  regions_are_in_their_terrain(before)
   spreads_through_region(before, start, (x, y) => before.has(x, y) and not now.has(x, y))
   counts_add(
     before.bounds(),

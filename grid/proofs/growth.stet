@@ -134,11 +134,6 @@ proof fn rows_sum_up_to_a_square(grid: Grid, rows: Grid, spread: Grid, radius: S
 
   claim every x in 0..grid.width, y in 0..grid.height {
     (spread.is_set(x, y) == value) == grid.square_finds(radius, x, y, value)
-  } by {
-    prove every row in y - radius..y + radius + 1 {
-      (rows.bit_or(x, row, not value) == value)
-        == grid.finds(x - radius, row, 2 * radius + 1, value, not value)
-    }
   }
 }
 
@@ -220,20 +215,4 @@ proof fn runs_cover_the_positions(
     prove grid.bounds().has(first, row) or grid.bit_or(first, row, outside) == outside
     prove grid.bounds().has(last, row) or grid.bit_or(last, row, outside) == outside
   }
-}
-
-// A stamp reaches a position just if the reflected pattern, from there, covers the stamp's origin.
-proof fn reflection_covers(
-  pattern: Pattern,
-  reflected: Pattern,
-  grid: Grid,
-  x: Size,
-  y: Size,
-  outside: Bool,
-) {
-  require every dx: Int, dy: Int { reflected.has(dx, dy) == pattern.has(-dx, -dy) }
-  require every dx: Int, dy: Int { pattern.has(dx, dy) == reflected.has(-dx, -dy) }
-  claim (any dx: Int, dy: Int {
-    reflected.has(dx, dy) and grid.bit_or(x + dx, y + dy, outside)
-  }) == any dx: Int, dy: Int { pattern.has(dx, dy) and grid.bit_or(x - dx, y - dy, outside) }
 }
