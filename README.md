@@ -154,7 +154,7 @@ These hold for grids of every size, at every alignment and offset. A grid's bits
 - No call can panic, however far away a rectangle or an offset is, except for `set` outside the grid. This doesn't cover `grown`, `shrunk`, `filled_by`, `Op.of` or making a `Pattern`.
 - Every call ends, provided that any function that you pass to it does.
 
-A claim in your own program, such as `claim never panics`, can rely on what's proved here. Its first `stet prove` then takes up to two minutes longer. A `must not panic` line doesn't use these proofs, and rejects calls such as `count` and `transposed`, so write the claim instead.
+A claim in your own program, such as `claim never panics`, can rely on what's proved here. Its first `stet prove` may then take a few minutes longer. A `must not panic` line doesn't use these proofs, and rejects calls such as `count` and `transposed`, so write the claim instead.
 
 ## What's only tested
 Tests compare the calls with plain versions that go one bit at a time, on random grids and at the edges of words and vectors. They also spot-check a grid of a billion bits. These things are tested, but not proved.
